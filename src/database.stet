@@ -1,0 +1,23 @@
+// The tables. `stet test` checks every statement in the program against them.
+import server/db
+import server/idempotency_sql
+
+pub type Migrations {}
+
+// At startup the server runs any of these that it hasn't run before. To change a table, add a step
+// at the end, and never edit one that has run. For a rule that spans rows, such as a total, add a
+// step from server/db_rules (`stet doc SQL-RULES.checked`).
+pub Migrations is db.Schema {
+  steps = [
+    // Another app has another id, so neither starts on the other's database.
+    db.app_id("60fb2d7c88796291"),
+    idempotency_sql.create_table,
+    db.step(
+      "create_account",
+      """
+        create table account (name text primary key, token_hash bytea unique);
+        insert into account (name) values ('admin')
+        """,
+    ),
+  ]
+}
