@@ -1,0 +1,89 @@
+// Works out what follows from some rules and assumptions. It knows nothing of wordings or reviews:
+// a lemma is a number below the theory's size, and a rule is a proof that counts.
+
+import graph { Graph }
+
+pub data Rule { conclusion: Size, premises: List<Size> }
+
+// `users[lemma]` has the index of each rule that uses the lemma, once for each time that it does.
+pub type Theory { pub readonly size: Size, pub readonly rules: List<Rule>, users: List<List<Size>> }
+
+pub fn Theory.new(size: Size, take rules: List<Rule>) -> Theory {
+  require rules.all(rule => rule.conclusion < size and rule.premises.all(premise => premise < size))
+
+  var users = List.filled(size, List<Size>())
+  for index, rule in rules {
+    for premise in rule.premises { users[premise].push(index) }
+  }
+
+  Theory { size, rules, users }
+}
+
+// Why a lemma is established: by the rule at this index, or with none, because it was granted.
+pub data Step { lemma: Size, rule: Size? }
+
+// All that's established in a theory. A step is only taken once its premises' steps have been, so
+// lemmas that support only each other never get one.
+pub type Closure {
+  pub readonly steps: List<Step>,
+  pub readonly is_established: List<Bool>,
+  missing: List<Size>,  // For each rule, how many of its premises aren't established.
+}
+
+pub fn Theory.closure(self, assumptions: [Size]) -> Closure {
+  require assumptions.all(lemma => lemma < @size)
+
+  var closure = Closure {
+    steps: [],
+    is_established: List.filled(@size, false),
+    missing: @rules.map(rule => rule.premises.size),
+  }
+
+  var outright = List<Step>()
+  for index, rule in @rules {
+    if rule.premises.is_empty() { outright.push(Step { lemma: rule.conclusion, rule: index }) }
+  }
+
+  closure.settle(self, outright)
+  for lemma in @deepest_first(assumptions) { closure.grant(self, lemma) }
+  closure
+}
+
+// Puts each lemma after those that its rules rest on, as far as cycles allow. Granted in this
+// order, an assumption that has since been proved from the others gets a rule, and isn't relied on.
+fn Theory.deepest_first(self, lemmas: [Size]) -> List<Size> {
+  var premises = List.filled(@size, List<Int>())
+  for rule in @rules {
+    for premise in rule.premises { premises[rule.conclusion].push(premise) }
+  }
+
+  var depth_order = List.filled(@size, 0)
+
+  // allow(slow-guard): it's one pass over the lemmas, once for each closure.
+  for at, lemma in Graph.of_lists(premises).postorder(lemmas) { depth_order[lemma] = at }
+  lemmas.sorted_by(lemma => depth_order[lemma])
+}
+
+// Establishes the lemma if it isn't already, and all that then follows.
+fn Closure.grant(edit self, theory: Theory, lemma: Size) {
+  @settle(theory, [Step { lemma, rule: none }])
+}
+
+// Takes the steps that are ready, and each that they make ready, in time linear in the theory.
+fn Closure.settle(edit self, theory: Theory, take ready: List<Step>) {
+  var next = 0
+  while next < ready.size {
+    step = ready[next]
+    next += 1
+    if @is_established[step.lemma] { continue }
+
+    @is_established[step.lemma] = true
+    @steps.push(step)
+    for user in theory.users[step.lemma] {
+      @missing[user] -= 1
+      if @missing[user] == 0 {
+        ready.push(Step { lemma: theory.rules[user].conclusion, rule: user })
+      }
+    }
+  }
+}

@@ -1,0 +1,56 @@
+// Generated theories have few lemmas, so that cycles and competing rules are common.
+const lemma_count = 6
+type Lemma = Size where it < lemma_count
+type Premises = List<Lemma> where it.size <= 3
+data SmallRule { conclusion: Lemma, premises: Premises }
+
+fn rule(conclusion: Size, take premises: List<Size>) -> Rule { Rule { conclusion, premises } }
+
+fn theory_of(rules: [SmallRule]) -> Theory {
+  Theory.new(lemma_count, rules.map(small => rule(small.conclusion, widened(small.premises))))
+}
+
+fn widened(lemmas: [Lemma]) -> List<Size> { lemmas.map(lemma => Size(lemma)) }
+
+// The slow model: try every rule, again and again.
+fn slowly_established(rules: [SmallRule], assumptions: [Lemma]) -> Set<Lemma> {
+  var known = Set.of(assumptions)
+  for _ in 0..lemma_count {
+    for small in rules {
+      if small.premises.all(premise => known.has(premise)) { known.add(small.conclusion) }
+    }
+  }
+
+  known
+}
+
+test "the closure agrees with a slow model" (rules: List<SmallRule>, assumptions: Premises) {
+  closure = theory_of(rules).closure(widened(assumptions))
+  known = slowly_established(rules, assumptions)
+  expect closure.steps.size == known.size
+  for lemma in 0..lemma_count { expect closure.is_established[lemma] == known.has(lemma) }
+}
+
+test "lemmas that support only each other aren't established, until one has other support" {
+  theory = Theory.new(3, [rule(0, [1]), rule(1, [0]), rule(2, [2])])
+  expect theory.closure([]).steps.is_empty()
+  expect theory.closure([1]).is_established == [true, true, false]
+}
+
+test "a rule needs all of its premises, and a lemma only one of its rules" {
+  theory = Theory.new(4, [rule(0, [1, 2]), rule(0, [3, 3])])
+  expect not theory.closure([1]).is_established[0]
+  expect theory.closure([1, 2]).is_established[0]
+  expect theory.closure([3]).is_established[0]
+}
+
+test "an assumption that's proved from the others isn't relied on" {
+  theory = Theory.new(3, [rule(0, [1]), rule(1, [2])])
+  expect theory.closure([0, 1, 2]).steps.filter(step => step.rule is none).map(step => step.lemma)
+    == [2]
+}
+
+test "of two assumptions that prove each other, one is still relied on" {
+  theory = Theory.new(2, [rule(0, [1]), rule(1, [0])])
+  expect theory.closure([0, 1]).steps.count(step => step.rule is none) == 1
+}
