@@ -1,11 +1,17 @@
 // Who is calling, and which rows they may reach. A statement takes each table from one of these
 // functions, and the library adds the owner's condition, so a handler can't forget it.
 
+import error
+import json { Json }
 import keys
 import sql { Row }
 import server/auth
-import server/http { Staff }
-import server/tables
+import server/db { Tx }
+import server/http { SignedIn, Staff }
+import server/owned
+import server/row_ids
+import server/tables { Admits, OfTenant }
+import server/verbs
 
 // ## Accounts
 // A caller's id is their account's name. The one member of staff is the admin, whose account the
@@ -41,4 +47,65 @@ pub fn sign_in(request: http.SignInRequest, admin_token: keys.Key) -> auth.SignI
 
 pub fn accounts_for_admin(admin: Staff<Text>) -> sql.Writable<Accounts, sql.Everyone> {
   Accounts.whole().for_staff(admin)
+}
+
+pub fn accounts() -> sql.Rows<Account> { Accounts.readable() }
+
+// ## Members
+// Each role may do all that the ones before it may.
+
+pub type Role = researcher | reviewer | lead
+pub Role is Json
+pub Role is Row
+
+data Membership is Row { role: Role }
+pub type Seats = tables.Seats<Membership>
+
+// A caller who belongs to the project in the path. Anyone else gets 404.
+pub check Member { project: owned.Tenant, pub name: Text, role: Role }
+
+data InProject { project: Text }
+
+pub Member is verbs.Caller<Text> {
+  checks = ["member"]
+
+  fn admit(take by: SignedIn<Text>, given: InProject, edit tx: Tx) -> Member {
+    (project, membership) = Seats.admit_in(edit tx, by.owner(), given.project)
+    Member { project, name: by.id, role: membership.role }
+  }
+
+  fn rank(self) -> Int { Int(@role) }
+}
+
+fn Member.must_be(self, least: Role) {
+  if Int(@role) < Int(least) { fail error.forbidden("that takes the role of {least}") }
+}
+
+pub fn seats(member: Member) -> sql.Rows<Seats> { Seats.readable(member.project) }
+
+pub fn seats_for_lead(member: Member) -> sql.Writable<Seats> {
+  member.must_be(:lead)
+  Seats.writable(member.project)
+}
+
+// ## Projects
+
+pub type Projects {}
+
+Projects is tables.OfTenant {
+  name = "project"
+  tenant_column = "id"
+}
+
+pub Projects is row_ids.Table {
+  fn column() -> row_ids.Column { Projects.whole().ids_in("id") }
+}
+
+// Makes the caller the lead of a new project, and returns the place for its row.
+pub fn found_project(edit tx: Tx, founder: SignedIn<Text>) -> sql.Writable<Projects> {
+  Projects.writable(owned.create_tenant(edit tx, founder.owner(), Role.lead.name))
+}
+
+pub fn projects_of(user: SignedIn<Text>) -> sql.Rows<Projects> {
+  Projects.readable_in(Seats.tenants_of(user.owner()))
 }

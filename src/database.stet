@@ -1,6 +1,8 @@
 // The tables. `stet test` checks every statement in the program against them.
 import server/db
+import server/db_rules
 import server/idempotency_sql
+import server/owned
 
 pub type Migrations {}
 
@@ -18,6 +20,20 @@ pub Migrations is db.Schema {
         create table account (name text primary key, token_hash bytea unique);
         insert into account (name) values ('admin')
         """,
+    ),
+    owned.create_memberships_table,
+    db.step(
+      "create_project",
+      """
+        create table project (id text primary key, title text not null);
+        alter table st_seat add foreign key (who) references account
+        """,
+    ),
+    db_rules.always(
+      "project_has_a_lead",
+      "project",
+      "exists (select 1 from st_seat where tenant = project.id and role = 'lead')",
+      message: "A project needs a lead.",
     ),
   ]
 }

@@ -1,8 +1,9 @@
 // What the scenes share. A scene runs the real server beside an empty database, on a simulated
 // network and clock.
+import json
 import keys { FakeKeys }
 import server/db { Schema }
-import server/scenarios { TestClient, as_user }
+import server/scenarios { Reply, TestClient, as_user }
 import server/test_db
 import ./database
 import ./main
@@ -24,4 +25,28 @@ pub fn admin() -> TestClient { with_token("admin", admin_token) }
 
 pub fn add_account(name: Str) -> TestClient {
   with_token(name, admin().post("/accounts/{name}/token", "").text_at("token"))
+}
+
+// A project with a member in each role. Their names begin with the project's title.
+pub data Team { path: Text, lead: TestClient, reviewer: TestClient, researcher: TestClient }
+
+pub fn new_team(title: Str = "team") -> Team {
+  lead = add_account("{title}-lead")
+  id = lead.post("/projects", json.object().put("title", title).finish()).text_at("id")
+  team = Team {
+    path: "/projects/{id}",
+    lead,
+    reviewer: add_account("{title}-reviewer"),
+    researcher: add_account("{title}-researcher"),
+  }
+
+  for role in ["reviewer", "researcher"] {
+    expect team.set_role(team.lead, "{title}-{role}", role).status() == 204
+  }
+
+  team
+}
+
+pub fn Team.set_role(self, by: TestClient, name: Str, role: Str) -> Reply {
+  by.put("{@path}/members/{name}", json.object().put("role", role).finish())
 }
