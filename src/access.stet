@@ -109,3 +109,24 @@ pub fn found_project(edit tx: Tx, founder: SignedIn<Text>) -> sql.Writable<Proje
 pub fn projects_of(user: SignedIn<Text>) -> sql.Rows<Projects> {
   Projects.readable_in(Seats.tenants_of(user.owner()))
 }
+
+// ## Claims
+// Any member may add or reword one.
+
+pub type Claims {}
+
+Claims is tables.OfTenant {
+  name = "claim"
+  tenant_column = "project"
+}
+
+pub type Wordings {}
+
+Wordings is tables.OfTenant {
+  name = "wording"
+  tenant_column = "project"
+}
+
+pub fn claims(member: Member) -> sql.Writable<Claims> { Claims.writable(member.project) }
+
+pub fn wordings(member: Member) -> sql.Writable<Wordings> { Wordings.writable(member.project) }

@@ -35,5 +35,27 @@ pub Migrations is db.Schema {
       "exists (select 1 from st_seat where tenant = project.id and role = 'lead')",
       message: "A project needs a lead.",
     ),
+    db.step(
+      "create_claim",
+      """
+        create table claim (
+          project text not null references project,
+          id bigint not null check (id >= 1),
+          title text not null,
+          revision bigint not null check (revision >= 1),
+          primary key (project, id));
+        create table wording (
+          project text not null,
+          claim_id bigint not null,
+          revision bigint not null,
+          statement text not null,
+          author text not null,
+          written_at timestamptz not null default now(),
+          primary key (project, claim_id, revision),
+          foreign key (project, claim_id) references claim)
+        """,
+    ),
+    db_rules.on_update("wording_is_final", "wording", "false"),
+    db_rules.on_update("revision_never_falls", "claim", "new.revision >= old.revision"),
   ]
 }

@@ -50,3 +50,22 @@ pub fn new_team(title: Str = "team") -> Team {
 pub fn Team.set_role(self, by: TestClient, name: Str, role: Str) -> Reply {
   by.put("{@path}/members/{name}", json.object().put("role", role).finish())
 }
+
+pub fn Team.get(self, path: Str) -> Reply { @researcher.get("{@path}{path}") }
+
+pub fn Team.add_claim(self, title: Str) -> Int {
+  body = json.object().put("title", title).put("statement", "{title} holds").finish()
+  @researcher.post("{@path}/claims", body).int_at("id")
+}
+
+pub fn Team.revision(self, id: Int) -> Int { @get("/claims/{id}").int_at("revision") }
+
+pub fn Team.reword_from(self, id: Int, revision: Int, statement: Str) -> Reply {
+  body = json.object().put("revision", revision).put("statement", statement).finish()
+  @researcher.put("{@path}/claims/{id}/statement", body)
+}
+
+pub fn Team.reword(self, id: Int) {
+  revision = @revision(id)
+  expect @reword_from(id, revision, "what follows wording {revision}").status() == 200
+}

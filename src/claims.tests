@@ -1,0 +1,56 @@
+import keys
+import tasks
+import server/scenarios
+import ./helpers { new_team, with_server }
+
+with scenarios
+with Keys, keys.KeyChecks = helpers.server_keys()
+
+test "each project numbers its own claims, even when they're added at once" {
+  with_server(() => {
+    (team, other) = (new_team(), new_team("other"))
+    expect tasks.map_index(4, i => team.add_claim("lemma {i}")).sorted() == [1, 2, 3, 4]
+    expect other.add_claim("first") == 1
+    expect other.get("/claims").text_at("items.0.statement") == "first holds"
+    expect other.get("/claims/2").status() == 404
+    expect other.get("/claims/2/wordings").status() == 404
+  })
+}
+
+test "only a new statement makes a new revision, and the old ones are kept" {
+  with_server(() => {
+    team = new_team()
+    id = team.add_claim("a")
+    expect team.researcher.put("{team.path}/claims/{id}/title", `{"title":"b"}`).status() == 204
+    expect team.reword_from(id, 1, "a holds").int_at("revision") == 1
+    expect team.reword_from(id, 1, "a often holds").int_at("revision") == 2
+
+    shown = team.get("/claims/{id}")
+    expect shown.text_at("title") == "b" and shown.text_at("statement") == "a often holds"
+    history = team.get("/claims/{id}/wordings")
+    expect history.int_at("items.size") == 2 and history.text_at("items.0.statement") == "a holds"
+    expect history.text_at("items.1.author") == "team-researcher"
+  })
+}
+
+test "of two rewordings at once, one is refused" {
+  with_server(() => {
+    team = new_team()
+    id = team.add_claim("a")
+    expect tasks.map_index(2, i => team.reword_from(id, 1, "try {i}").status()).sorted()
+      == [200, 409]
+    expect team.revision(id) == 2
+  })
+}
+
+test "a statement can't be blank, too long, or text that Postgres can't hold" {
+  with_server(() => {
+    team = new_team()
+    id = team.add_claim("a")
+    for statement in [" ", "∀".repeat(20_001), "a\0b"] {
+      expect team.reword_from(id, 1, statement).status() == 400
+    }
+
+    expect team.reword_from(id, 1, "∀".repeat(20_000)).status() == 200
+  })
+}
