@@ -130,3 +130,37 @@ Wordings is tables.OfTenant {
 pub fn claims(member: Member) -> sql.Writable<Claims> { Claims.writable(member.project) }
 
 pub fn wordings(member: Member) -> sql.Writable<Wordings> { Wordings.writable(member.project) }
+
+// ## Proofs
+// What a proof argues and which claims it names never change.
+
+pub type Proofs {}
+
+Proofs is tables.OfTenant {
+  name = "proof"
+  tenant_column = "project"
+  fixed = ["claim_id", "use_count", "argument", "author"]
+}
+
+pub type Premises {}
+
+Premises is tables.OfTenant {
+  name = "premise"
+  tenant_column = "project"
+  fixed = ["proof_id", "claim_id"]
+}
+
+pub fn proofs(member: Member) -> sql.Rows<Proofs> { Proofs.readable(member.project) }
+
+pub fn premises(member: Member) -> sql.Rows<Premises> { Premises.readable(member.project) }
+
+pub fn proofs_to_add(member: Member) -> sql.Writable<Proofs> { Proofs.writable(member.project) }
+
+pub fn premises_to_add(member: Member) -> sql.Writable<Premises> {
+  Premises.writable(member.project)
+}
+
+pub fn proofs_to_withdraw(member: Member, author: Str) -> sql.Writable<Proofs> {
+  if author != member.name { member.must_be(:lead) }
+  Proofs.writable(member.project)
+}

@@ -9,6 +9,7 @@ import server/row
 import server/verbs { Verbs }
 import ./access { Member }
 import ./inputs { Paging, Title }
+import ./standing { Citation }
 
 pub fn add_routes(edit router: http.Router<Text>) {
   router.change("POST /projects/:project/claims", add_claim)
@@ -23,9 +24,6 @@ const max_claims = 10_000
 
 type Statement = Text
   where not it.is_blank() and it.char_count() <= 20_000, "must be 1 to 20,000 characters"
-
-// One wording of one claim.
-pub data Citation is Json, Row { id: Int, revision: Int }
 
 // Refuses a request that was written for any wording but the present one.
 pub fn must_be_current(cited: Citation, revision: Int) {

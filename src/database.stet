@@ -57,5 +57,31 @@ pub Migrations is db.Schema {
     ),
     db_rules.on_update("wording_is_final", "wording", "false"),
     db_rules.on_update("revision_never_falls", "claim", "new.revision >= old.revision"),
+    db.step(
+      "create_proof",
+      """
+        create table proof (
+          project text not null,
+          id bigint not null,
+          claim_id bigint not null,
+          revision bigint not null,
+          use_count integer not null,
+          argument text not null,
+          author text not null,
+          decision text not null default 'proposed',
+          primary key (project, id),
+          foreign key (project, claim_id, revision) references wording);
+        create index proof_by_claim on proof (project, claim_id);
+        create table premise (
+          project text not null,
+          proof_id bigint not null,
+          claim_id bigint not null,
+          revision bigint not null,
+          primary key (project, proof_id, claim_id),
+          foreign key (project, proof_id) references proof,
+          foreign key (project, claim_id, revision) references wording);
+        create index premise_by_claim on premise (project, claim_id)
+        """,
+    ),
   ]
 }

@@ -7,6 +7,7 @@ import server/scenarios { Reply, TestClient, as_user }
 import server/test_db
 import ./database
 import ./main
+import ./standing { Citation }
 
 const admin_token: Str = "the admin's token for tests"
 
@@ -69,3 +70,19 @@ pub fn Team.reword(self, id: Int) {
   revision = @revision(id)
   expect @reword_from(id, revision, "what follows wording {revision}").status() == 200
 }
+
+fn Team.cite(self, id: Int) -> Citation { Citation { id, revision: @revision(id) } }
+
+pub fn Team.proof_body(self, proves: Int, uses: [Int]) -> Text {
+  json.object()
+    .put("proves", @cite(proves))
+    .put("uses", uses.map(id => @cite(id)))
+    .put("argument", "{@researcher.name} says so")
+    .finish()
+}
+
+pub fn Team.propose(self, proves: Int, uses: [Int]) -> Int {
+  @researcher.post("{@path}/proofs", @proof_body(proves, uses)).int_at("id")
+}
+
+pub fn Team.proof_status(self, id: Int) -> Text { @get("/proofs/{id}").text_at("status") }

@@ -11,6 +11,7 @@ import server/http
 import ./access
 import ./accounts
 import ./database
+import ./proofs
 import ./claims
 import ./projects
 
@@ -18,6 +19,7 @@ fn add_routes(edit router: http.Router<Text>) {
   accounts.add_routes(edit router)
   projects.add_routes(edit router)
   claims.add_routes(edit router)
+  proofs.add_routes(edit router)
   router.health("/healthz", () => true)
 }
 

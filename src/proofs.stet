@@ -1,0 +1,133 @@
+// Members propose proofs, and say which claims each uses. A claim may have any number of them.
+import error
+import json { Json }
+import sql { Row }
+import server/db { Page, Tx }
+import server/http { Created }
+import server/row
+import server/verbs { Verbs }
+import ./access { Member }
+import ./claims
+import ./inputs { Paging }
+import ./standing { Citation, Decision, ProofStatus, Revisions }
+import ./stored { ProofRow }
+
+pub fn add_routes(edit router: http.Router<Text>) {
+  router.change("POST /projects/:project/proofs", propose)
+  router.query("GET /projects/:project/proofs", list_proofs)
+  router.query("GET /projects/:project/proofs/:id", show_proof)
+  router.change("DELETE /projects/:project/proofs/:id", withdraw)
+}
+
+// These bound the work of one read. Withdrawn proofs don't count.
+const max_proofs = 50_000
+const max_uses = 250_000
+
+type Argument = Text
+  where not it.is_blank() and it.char_count() <= 50_000, "must be 1 to 50,000 characters"
+
+data NewProof is Json { proves: Citation, uses: List<Citation>, argument: Argument }
+data Proposed is Json { id: Int }
+data Premise is Row { proof_id: Int, claim_id: Int, revision: Int }
+
+fn propose(member: Member, edit tx: Tx, new: NewProof) -> Created<Proposed> {
+  error.check(
+    Set.of(new.uses.map(used => used.id)).size == new.uses.size,
+    "a claim is listed twice",
+    code: "repeated_claim",
+  )
+
+  present = stored.revisions(member, edit tx)
+  for cited in [new.proves] + new.uses {
+    revision = present.of(cited.id)
+      else fail error.bad_request("there's no claim {cited.id}", code: "unknown_claim")
+    claims.must_be_current(cited, revision)
+  }
+
+  must_have_room(member, edit tx, new.uses.size)
+  id = row.required(tx.one<Int>("select coalesce(max(id), 0) + 1 from {access.proofs(member)}"))
+  tx.execute("""
+    insert into {access.proofs_to_add(member)} (id, claim_id, revision, use_count, argument, author)
+    values ({id}, {new.proves.id}, {new.proves.revision}, {new.uses.size}, {new.argument}, {member.name})
+    """)
+
+  premises =
+    new.uses.map(used => Premise { proof_id: id, claim_id: used.id, revision: used.revision })
+  _ = tx.insert_all(access.premises_to_add(member), premises)
+  Created(Proposed { id })
+}
+
+data Usage is Row { proofs: Int, uses: Int }
+
+fn must_have_room(member: Member, edit tx: Tx, new_uses: Int) {
+  usage = row.required(tx.one<Usage>("""
+    select count(*) as proofs, coalesce(sum(use_count), 0) as uses
+    from {access.proofs(member)} where decision <> 'withdrawn'
+    """))
+  if usage.proofs >= max_proofs or usage.uses + new_uses > max_uses {
+    fail error.conflict(
+      "a project can have {max_proofs} proofs, with {max_uses} uses between them",
+      code: "over_quota",
+    )
+  }
+}
+
+// `revision` is the wording that the proof was written or last accepted for.
+data CitationView is Json { id: Int, revision: Int, current_revision: Int }
+
+fn citation_view(cited: Citation, present: Revisions) -> CitationView {
+  current_revision = present.of(cited.id) else panic("a foreign key keeps each cited claim")
+  CitationView { id: cited.id, revision: cited.revision, current_revision }
+}
+
+data ProofView is Json {
+  id: Int,
+  status: ProofStatus,
+  author: Text,
+  proves: CitationView,
+  uses: List<CitationView>,
+  argument: Text? = none,  // A list leaves this out.
+}
+
+fn views(member: Member, edit tx: Tx, rows: [ProofRow]) -> List<ProofView> {
+  present = stored.revisions(member, edit tx)
+  var shown = List<ProofView>()
+  for at, found in stored.with_uses(member, edit tx, rows) {
+    shown.push(ProofView {
+      id: found.id,
+      status: found.status(present),
+      author: rows[at].author,
+      proves: citation_view(found.proves, present),
+      uses: found.uses.map(used => citation_view(used, present)),
+    })
+  }
+
+  shown
+}
+
+data Filter is http.Query { proves: Int? = none, uses: Int? = none }
+
+fn list_proofs(member: Member, edit tx: Tx, filter: Filter, paging: Paging) -> Page<ProofView> {
+  var rows = stored.proof_rows(member)
+  if filter.proves is some(id) { rows = rows.where("claim_id = {id}") }
+  if filter.uses is some(id) {
+    premises = access.premises(member)
+    rows =
+      rows.where("id in (select premise.proof_id from {premises} where premise.claim_id = {id})")
+  }
+
+  page = tx.page<ProofRow>(rows, "id", paging.page())
+  Page { items: views(member, edit tx, page.items), next: page.next }
+}
+
+fn show_proof(member: Member, edit tx: Tx, id: Int) -> ProofView {
+  found = stored.proof_row(member, edit tx, id)
+  argument =
+    row.required(tx.one<Text>("select argument from {access.proofs(member)} where id = {id}"))
+  ProofView { ..views(member, edit tx, [found])[0], argument }
+}
+
+fn withdraw(member: Member, edit tx: Tx, id: Int) {
+  proofs = access.proofs_to_withdraw(member, author: stored.proof_row(member, edit tx, id).author)
+  tx.must_change("update {proofs} set decision = {Decision.withdrawn} where id = {id}")
+}

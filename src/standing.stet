@@ -1,0 +1,36 @@
+// Says which proofs count. Nothing is stored to suspend a proof: it records the wordings that it
+// was written or accepted for, and is suspended while any of them isn't the present one.
+
+import json { Json }
+import sql { Row }
+
+// One wording of one claim.
+pub data Citation is Json, Row { id: Int, revision: Int }
+
+// The last thing that a person did to a proof.
+pub type Decision = proposed | accepted | rejected | withdrawn
+pub Decision is Row
+
+pub data Proof { id: Int, decision: Decision, proves: Citation, uses: List<Citation> }
+
+pub type ProofStatus = proposed | accepted | suspended | rejected | withdrawn
+pub ProofStatus is Json
+
+// The present revision of each of a project's claims, in the order of their ids, which start at 1.
+pub data Revisions { by_claim: List<Int> }
+
+pub fn Revisions.of(self, id: Int) -> Int? {
+  if 1 <= id <= @by_claim.size { @by_claim[id - 1] } else { none }
+}
+
+pub fn Revisions.has(self, cited: Citation) -> Bool { @of(cited.id) == cited.revision }
+
+pub fn Proof.status(self, present: Revisions) -> ProofStatus {
+  is_current = present.has(@proves) and @uses.all(used => present.has(used))
+  match @decision {
+    :proposed => if is_current { :proposed } else { :suspended }
+    :accepted => if is_current { :accepted } else { :suspended }
+    :rejected => :rejected
+    :withdrawn => :withdrawn
+  }
+}
