@@ -164,3 +164,33 @@ pub fn proofs_to_withdraw(member: Member, author: Str) -> sql.Writable<Proofs> {
   if author != member.name { member.must_be(:lead) }
   Proofs.writable(member.project)
 }
+
+// ## Reviews
+
+pub type Reviews {}
+
+Reviews is tables.OfTenant {
+  name = "review"
+  tenant_column = "project"
+}
+
+pub fn reviews(member: Member) -> sql.Rows<Reviews> { Reviews.readable(member.project) }
+
+pub data ReviewTables {
+  reviews: sql.Writable<Reviews>,
+  proofs: sql.Writable<Proofs>,
+  premises: sql.Writable<Premises>,
+}
+
+pub fn to_review(member: Member, author: Str) -> ReviewTables {
+  member.must_be(:reviewer)
+  if author == member.name {
+    fail error.forbidden("it's your own proof", code: "own_proof")
+  }
+
+  ReviewTables {
+    reviews: Reviews.writable(member.project),
+    proofs: Proofs.writable(member.project),
+    premises: Premises.writable(member.project),
+  }
+}

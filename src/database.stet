@@ -83,5 +83,31 @@ pub Migrations is db.Schema {
         create index premise_by_claim on premise (project, claim_id)
         """,
     ),
+    db.step(
+      "create_review",
+      """
+        alter table proof add review_count bigint not null default 0;
+        create table review (
+          project text not null,
+          proof_id bigint not null,
+          number bigint not null,
+          verdict text not null,
+          reviewer text not null,
+          comment text not null,
+          reviewed_at timestamptz not null default now(),
+          primary key (project, proof_id, number),
+          foreign key (project, proof_id) references proof)
+        """,
+    ),
+    db_rules.always(
+      "accepted_by_someone_else",
+      "proof",
+      """
+        decision <> 'accepted' or exists (
+          select 1 from review
+          where project = proof.project and proof_id = proof.id and number = proof.review_count
+            and verdict = 'accepted' and reviewer <> proof.author)
+        """,
+    ),
   ]
 }

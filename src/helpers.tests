@@ -86,3 +86,14 @@ pub fn Team.propose(self, proves: Int, uses: [Int]) -> Int {
 }
 
 pub fn Team.proof_status(self, id: Int) -> Text { @get("/proofs/{id}").text_at("status") }
+
+pub fn Team.version(self, id: Int) -> Int { @get("/proofs/{id}").int_at("version") }
+
+pub fn Team.review(self, by: TestClient, id: Int, verdict: Str, version: Int) -> Reply {
+  body = json.object().put("verdict", verdict).put("version", version).finish()
+  by.post("{@path}/proofs/{id}/reviews", body)
+}
+
+pub fn Team.accept(self, id: Int) {
+  expect @review(@reviewer, id, "accepted", @version(id)).status() == 201
+}

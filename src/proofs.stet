@@ -72,17 +72,17 @@ fn must_have_room(member: Member, edit tx: Tx, new_uses: Int) {
   }
 }
 
-// `revision` is the wording that the proof was written or last accepted for.
+// `revision` is the wording that the proof was written or last reviewed for.
 data CitationView is Json { id: Int, revision: Int, current_revision: Int }
 
 fn citation_view(cited: Citation, present: Revisions) -> CitationView {
-  current_revision = present.of(cited.id) else panic("a foreign key keeps each cited claim")
-  CitationView { id: cited.id, revision: cited.revision, current_revision }
+  CitationView { id: cited.id, revision: cited.revision, current_revision: present.of_cited(cited) }
 }
 
 data ProofView is Json {
   id: Int,
   status: ProofStatus,
+  version: Int,
   author: Text,
   proves: CitationView,
   uses: List<CitationView>,
@@ -96,6 +96,7 @@ fn views(member: Member, edit tx: Tx, rows: [ProofRow]) -> List<ProofView> {
     shown.push(ProofView {
       id: found.id,
       status: found.status(present),
+      version: found.version(present),
       author: rows[at].author,
       proves: citation_view(found.proves, present),
       uses: found.uses.map(used => citation_view(used, present)),

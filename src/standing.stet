@@ -1,5 +1,5 @@
 // Says which proofs count. Nothing is stored to suspend a proof: it records the wordings that it
-// was written or accepted for, and is suspended while any of them isn't the present one.
+// was written or reviewed for, and is suspended while any of them isn't the present one.
 
 import json { Json }
 import sql { Row }
@@ -11,7 +11,13 @@ pub data Citation is Json, Row { id: Int, revision: Int }
 pub type Decision = proposed | accepted | rejected | withdrawn
 pub Decision is Row
 
-pub data Proof { id: Int, decision: Decision, proves: Citation, uses: List<Citation> }
+pub data Proof {
+  id: Int,
+  decision: Decision,
+  review_count: Int,
+  proves: Citation,
+  uses: List<Citation>,
+}
 
 pub type ProofStatus = proposed | accepted | suspended | rejected | withdrawn
 pub ProofStatus is Json
@@ -21,6 +27,10 @@ pub data Revisions { by_claim: List<Int> }
 
 pub fn Revisions.of(self, id: Int) -> Int? {
   if 1 <= id <= @by_claim.size { @by_claim[id - 1] } else { none }
+}
+
+pub fn Revisions.of_cited(self, cited: Citation) -> Int {
+  @of(cited.id) else panic("a foreign key keeps each cited claim")
 }
 
 pub fn Revisions.has(self, cited: Citation) -> Bool { @of(cited.id) == cited.revision }
@@ -33,4 +43,10 @@ pub fn Proof.status(self, present: Revisions) -> ProofStatus {
     :rejected => :rejected
     :withdrawn => :withdrawn
   }
+}
+
+// A number that goes up whenever the proof is reviewed or one of its claims is reworded. A review
+// has to give it, so that no verdict lands on something that its reviewer didn't read.
+pub fn Proof.version(self, present: Revisions) -> Int {
+  @review_count + present.of_cited(@proves) + @uses.sum(used => present.of_cited(used))
 }

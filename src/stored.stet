@@ -9,10 +9,17 @@ pub fn revisions(member: Member, edit tx: Tx) -> Revisions {
   Revisions { by_claim: tx.all<Int>("select revision from {access.claims(member)} order by id") }
 }
 
-pub data ProofRow is Row { id: Int, claim_id: Int, revision: Int, decision: Decision, author: Text }
+pub data ProofRow is Row {
+  id: Int,
+  claim_id: Int,
+  revision: Int,
+  decision: Decision,
+  review_count: Int,
+  author: Text,
+}
 
 pub fn proof_rows(member: Member) -> sql.Rows<ProofRow> {
-  "select id, claim_id, revision, decision, author from {access.proofs(member)}"
+  "select id, claim_id, revision, decision, review_count, author from {access.proofs(member)}"
 }
 
 pub fn proof_row(member: Member, edit tx: Tx, id: Int) -> ProofRow {
@@ -38,6 +45,7 @@ pub fn with_uses(member: Member, edit tx: Tx, rows: [ProofRow]) -> List<Proof> {
   rows.map(row => Proof {
     id: row.id,
     decision: row.decision,
+    review_count: row.review_count,
     proves: Citation { id: row.claim_id, revision: row.revision },
     uses: copy uses.get(row.id) else [],  // A proof may use no claims.
   })

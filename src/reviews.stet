@@ -1,0 +1,76 @@
+// Reviewers accept or reject other members' proofs. The latest review decides.
+import error
+import json { Json }
+import sql { Row }
+import server/db { Page, Tx }
+import server/http { Created }
+import server/verbs { Verbs }
+import ./access { Member }
+import ./inputs { Paging }
+import ./standing { Decision }
+import ./stored
+
+pub fn add_routes(edit router: http.Router<Text>) {
+  router.change("POST /projects/:project/proofs/:id/reviews", review)
+  router.query("GET /projects/:project/proofs/:id/reviews", list_reviews)
+}
+
+table Verdict | decision: Decision {
+  accepted    | :accepted
+  rejected    | :rejected
+}
+
+Verdict is Json
+Verdict is Row
+
+type Comment = Text where it.char_count() <= 20_000
+
+// `version` is the proof's, as the reviewer read it.
+data NewReview is Json { verdict: Verdict, version: Int, comment: Comment = "" }
+data Reviewed is Json { number: Int }
+
+fn review(reviewer: Member, edit tx: Tx, id: Int, new: NewReview) -> Created<Reviewed> {
+  row = stored.proof_row(reviewer, edit tx, id)
+  tables = access.to_review(reviewer, author: row.author)
+  if row.decision is :withdrawn { fail error.conflict("it was withdrawn", code: "withdrawn") }
+
+  present = stored.revisions(reviewer, edit tx)
+  if new.version != stored.with_uses(reviewer, edit tx, [row])[0].version(present) {
+    fail error.conflict("it was reviewed, or a claim was reworded, since then", code: "changed")
+  }
+
+  number = row.review_count + 1
+  tx.execute("""
+    insert into {tables.reviews} (proof_id, number, verdict, reviewer, comment)
+    values ({id}, {number}, {new.verdict}, {reviewer.name}, {new.comment})
+    """)
+
+  // The verdict is about the present wordings, so accepting a suspended proof brings it back.
+  claims = access.claims(reviewer)
+  tx.must_change("""
+    update {tables.proofs} set decision = {new.verdict.decision}, review_count = {number},
+      revision = (select claim.revision from {claims} where claim.id = proof.claim_id)
+    where id = {id}
+    """)
+
+  tx.execute("""
+    update {tables.premises}
+    set revision = (select claim.revision from {claims} where claim.id = premise.claim_id)
+    where proof_id = {id}
+    """)
+
+  Created(Reviewed { number })
+}
+
+data Review is Json, Row {
+  number: Int,
+  verdict: Verdict,
+  reviewer: Text,
+  comment: Text,
+  reviewed_at: Moment,
+}
+
+fn list_reviews(member: Member, edit tx: Tx, id: Int, paging: Paging) -> Page<Review> {
+  _ = stored.proof_row(member, edit tx, id)
+  tx.page<Review>(access.reviews(member).where("proof_id = {id}"), "number", paging.page())
+}
