@@ -111,7 +111,7 @@ pub fn projects_of(user: SignedIn<Text>) -> sql.Rows<Projects> {
 }
 
 // ## Claims
-// Any member may add or reword one.
+// Any member may add or reword one. Only a lead makes it an assumption or a goal.
 
 pub type Claims {}
 
@@ -128,6 +128,11 @@ Wordings is tables.OfTenant {
 }
 
 pub fn claims(member: Member) -> sql.Writable<Claims> { Claims.writable(member.project) }
+
+pub fn claims_for_lead(member: Member) -> sql.Writable<Claims> {
+  member.must_be(:lead)
+  Claims.writable(member.project)
+}
 
 pub fn wordings(member: Member) -> sql.Writable<Wordings> { Wordings.writable(member.project) }
 

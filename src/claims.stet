@@ -8,8 +8,10 @@ import server/http { Created }
 import server/row
 import server/verbs { Verbs }
 import ./access { Member }
+import ./analysis { Analysis, ClaimStatus }
 import ./inputs { Paging, Title }
 import ./standing { Citation }
+import ./stored
 
 pub fn add_routes(edit router: http.Router<Text>) {
   router.change("POST /projects/:project/claims", add_claim)
@@ -56,22 +58,48 @@ fn add_wording(member: Member, edit tx: Tx, wording: Citation, statement: Str) {
     """)
 }
 
-data Worded is Json, Row { id: Int, title: Text, revision: Int, statement: Text }
+data Worded is Row { id: Int, revision: Int, statement: Text }
 
 fn worded_claims(member: Member) -> sql.Rows<Worded> {
   """
-    select claim.id, claim.title, claim.revision, wording.statement
+    select claim.id, claim.revision, wording.statement
     from {access.claims(member)} join {access.wordings(member)}
     on wording.claim_id = claim.id and wording.revision = claim.revision
     """
 }
 
-fn list_claims(member: Member, edit tx: Tx, paging: Paging) -> Page<Worded> {
-  tx.page<Worded>(worded_claims(member), "id", paging.page())
+data ClaimView is Json {
+  id: Int,
+  title: Text,
+  statement: Text,
+  revision: Int,
+  status: ClaimStatus,
+  is_assumed: Bool,
+  is_goal: Bool,
 }
 
-fn show_claim(member: Member, edit tx: Tx, id: Int) -> Worded {
-  error.found(tx.find<Worded>(worded_claims(member), id))
+fn Worded.view(self, project: Analysis) -> ClaimView {
+  declared = project.find(@id) else panic("both were read from one snapshot")
+  ClaimView {
+    id: @id,
+    title: declared.title,
+    statement: @statement,
+    revision: @revision,
+    status: project.status(@id),
+    is_assumed: declared.is_assumed(),
+    is_goal: declared.is_goal,
+  }
+}
+
+fn list_claims(member: Member, edit tx: Tx, paging: Paging) -> Page<ClaimView> {
+  page = tx.page<Worded>(worded_claims(member), "id", paging.page())
+  project = stored.analyzed(member, edit tx)
+  Page { items: page.items.map(worded => worded.view(project)), next: page.next }
+}
+
+fn show_claim(member: Member, edit tx: Tx, id: Int) -> ClaimView {
+  worded = error.found(tx.find<Worded>(worded_claims(member), id))
+  worded.view(stored.analyzed(member, edit tx))
 }
 
 data NewTitle is Json { title: Title }

@@ -109,5 +109,9 @@ pub Migrations is db.Schema {
             and verdict = 'accepted' and reviewer <> proof.author)
         """,
     ),
+    db.step(
+      "add_declarations",
+      "alter table claim add assumed_revision bigint, add is_goal boolean not null default false",
+    ),
   ]
 }

@@ -97,3 +97,24 @@ pub fn Team.review(self, by: TestClient, id: Int, verdict: Str, version: Int) ->
 pub fn Team.accept(self, id: Int) {
   expect @review(@reviewer, id, "accepted", @version(id)).status() == 201
 }
+
+pub fn Team.add_accepted(self, proves: Int, uses: [Int]) -> Int {
+  id = @propose(proves, uses)
+  @accept(id)
+  id
+}
+
+pub fn Team.assume(self, id: Int) {
+  body = json.object().put("revision", @revision(id)).finish()
+  expect @lead.put("{@path}/assumptions/{id}", body).status() == 204
+}
+
+pub fn Team.add_goal(self, title: Str) -> Int {
+  id = @add_claim(title)
+  expect @lead.put("{@path}/goals/{id}", "").status() == 204
+  id
+}
+
+pub fn Team.is_established(self, id: Int) -> Bool {
+  @get("/claims/{id}").text_at("status") == "established"
+}

@@ -11,6 +11,7 @@ import server/http
 import ./access
 import ./accounts
 import ./database
+import ./declarations
 import ./reviews
 import ./proofs
 import ./claims
@@ -22,6 +23,7 @@ fn add_routes(edit router: http.Router<Text>) {
   claims.add_routes(edit router)
   proofs.add_routes(edit router)
   reviews.add_routes(edit router)
+  declarations.add_routes(edit router)
   router.health("/healthz", () => true)
 }
 

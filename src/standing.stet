@@ -1,11 +1,17 @@
-// Says which proofs count. Nothing is stored to suspend a proof: it records the wordings that it
-// was written or reviewed for, and is suspended while any of them isn't the present one.
+// Says which proofs and assumptions count. Nothing is stored to suspend a proof: it records the
+// wordings that it was written or reviewed for, and is suspended while any of them isn't the
+// present one.
 
 import json { Json }
 import sql { Row }
 
 // One wording of one claim.
 pub data Citation is Json, Row { id: Int, revision: Int }
+
+// `assumed_revision` is the wording that the lead allowed as an assumption.
+pub data Claim is Row { id: Int, title: Text, revision: Int, assumed_revision: Int?, is_goal: Bool }
+
+pub fn Claim.is_assumed(self) -> Bool { @assumed_revision == @revision }
 
 // The last thing that a person did to a proof.
 pub type Decision = proposed | accepted | rejected | withdrawn

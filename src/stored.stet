@@ -3,7 +3,8 @@ import error
 import sql { Row }
 import server/db { Tx }
 import ./access { Member }
-import ./standing { Citation, Decision, Proof, Revisions }
+import ./analysis { Analysis }
+import ./standing { Citation, Claim, Decision, Proof, Revisions }
 
 pub fn revisions(member: Member, edit tx: Tx) -> Revisions {
   Revisions { by_claim: tx.all<Int>("select revision from {access.claims(member)} order by id") }
@@ -49,4 +50,13 @@ pub fn with_uses(member: Member, edit tx: Tx, rows: [ProofRow]) -> List<Proof> {
     proves: Citation { id: row.claim_id, revision: row.revision },
     uses: copy uses.get(row.id) else [],  // A proof may use no claims.
   })
+}
+
+pub fn analyzed(member: Member, edit tx: Tx) -> Analysis {
+  claims = tx.all<Claim>("select * from {access.claims(member)} order by id")
+  accepted = tx.all<ProofRow>(
+    "select * from {proof_rows(member)} accepted where decision = {Decision.accepted} order by id"
+  )
+
+  Analysis.of(claims, with_uses(member, edit tx, accepted))
 }

@@ -1,0 +1,49 @@
+// What a project has established. It's worked out afresh for each request, from one snapshot of the
+// rows, so it can't go stale. Ids are turned into logic.stet's lemmas here, and nowhere else.
+
+import json { Json }
+import ./logic { Closure, Rule, Theory }
+import ./standing { Claim, Proof, Revisions }
+
+// A claim's id is one more than its lemma, which is its index in `claims`. `proofs` has those that
+// count, and each is the rule at the same index.
+pub type Analysis { claims: List<Claim>, proofs: List<Proof>, theory: Theory, closure: Closure }
+
+// `claims` has all of the project's, in the order of their ids.
+pub fn Analysis.of(take claims: List<Claim>, take proofs: List<Proof>) -> Analysis {
+  present = Revisions { by_claim: claims.map(each => each.revision) }
+  proofs.retain(each => each.status(present) is :accepted)
+  theory = Theory.new(claims.size, proofs.map(rule_of))
+  closure = theory.closure(lemmas_where(claims, each => each.is_assumed()))
+  Analysis { claims, proofs, theory, closure }
+}
+
+fn lemma_of(id: Int) -> Size { id - 1 }
+
+fn rule_of(source: Proof) -> Rule {
+  Rule {
+    conclusion: lemma_of(source.proves.id),
+    premises: source.uses.map(used => lemma_of(used.id)),
+  }
+}
+
+fn lemmas_where(claims: [Claim], is_wanted: fn(Claim) -> Bool) -> List<Size> {
+  var lemmas = List<Size>()
+  for lemma, each in claims {
+    if is_wanted(each) { lemmas.push(lemma) }
+  }
+
+  lemmas
+}
+
+pub fn Analysis.find(self, id: Int) -> read Claim? {
+  if id < 1 { return none }
+  @claims.get(lemma_of(id))
+}
+
+pub type ClaimStatus = open | established
+pub ClaimStatus is Json
+
+pub fn Analysis.status(self, id: Int) -> ClaimStatus {
+  if @closure.is_established[lemma_of(id)] { :established } else { :open }
+}
