@@ -2,7 +2,7 @@
 // rows, so it can't go stale. Ids are turned into logic.stet's lemmas here, and nowhere else.
 
 import json { Json }
-import ./logic { Closure, Rule, Theory }
+import ./logic { Closure, Rule, Step, Theory }
 import ./standing { Claim, Proof, Revisions }
 
 // A claim's id is one more than its lemma, which is its index in `claims`. `proofs` has those that
@@ -19,6 +19,8 @@ pub fn Analysis.of(take claims: List<Claim>, take proofs: List<Proof>) -> Analys
 }
 
 fn lemma_of(id: Int) -> Size { id - 1 }
+
+fn id_of(lemma: Size) -> Int { lemma + 1 }
 
 fn rule_of(source: Proof) -> Rule {
   Rule {
@@ -46,4 +48,36 @@ pub ClaimStatus is Json
 
 pub fn Analysis.status(self, id: Int) -> ClaimStatus {
   if @closure.is_established[lemma_of(id)] { :established } else { :open }
+}
+
+// ## Trees
+
+// `proof` is null for an assumption.
+pub data TreeStep { id: Int, title: Text, revision: Int, proof: Int?, uses: List<Int> }
+pub TreeStep is Json { writes_null = true }
+
+// Each step comes after those that it uses.
+pub data Tree is Json { assumes: List<Int>, steps: List<TreeStep> }
+
+// Returns none if the claim is open.
+pub fn Analysis.tree(self, id: Int) -> Tree? {
+  steps = try @closure.tree(@theory, lemma_of(id))
+  Tree {
+    assumes: steps.filter(step => step.rule is none).map(step => id_of(step.lemma)).sorted(),
+    steps: steps.map(step => @tree_step(step)),
+  }
+}
+
+fn Analysis.tree_step(self, step: Step) -> TreeStep {
+  shown = @claims[step.lemma]
+  assumed = TreeStep {
+    id: shown.id,
+    title: shown.title,
+    revision: shown.revision,
+    proof: none,
+    uses: [],
+  }
+
+  source = @proofs[step.rule else return assumed]
+  TreeStep { ..assumed, proof: source.id, uses: source.uses.map(used => used.id) }
 }

@@ -87,3 +87,19 @@ fn Closure.settle(edit self, theory: Theory, take ready: List<Step>) {
     }
   }
 }
+
+// Returns the steps that establish the lemma, ending with its own, or none if it's open. A lemma
+// that several branches use has one step, since a nested tree could be exponentially large.
+pub fn Closure.tree(self, theory: Theory, lemma: Size) -> List<Step>? {
+  if not @is_established[lemma] { return none }
+
+  var is_needed = List.filled(theory.size, false)
+  is_needed[lemma] = true
+  for step in reverse @steps {
+    if is_needed[step.lemma] and step.rule is some(rule) {
+      for premise in theory.rules[rule].premises { is_needed[premise] = true }
+    }
+  }
+
+  @steps.filter(step => is_needed[step.lemma])
+}

@@ -54,3 +54,32 @@ test "of two assumptions that prove each other, one is still relied on" {
   theory = Theory.new(2, [rule(0, [1]), rule(1, [0])])
   expect theory.closure([0, 1]).steps.count(step => step.rule is none) == 1
 }
+
+test "a tree is complete, and has nothing to spare" (
+  rules: List<SmallRule>,
+  assumptions: Premises,
+) {
+  theory = theory_of(rules)
+  closure = theory.closure(widened(assumptions))
+  for lemma in 0..lemma_count {
+    steps = closure.tree(theory, lemma) else {
+      expect not slowly_established(rules, assumptions).has(lemma)
+      continue
+    }
+
+    var shown = Set<Size>(), used = Set<Size>()
+    for step in steps {
+      if step.rule is some(index) {
+        expect rules[index].conclusion == step.lemma
+        expect rules[index].premises.all(premise => shown.has(premise))
+        used.extend(widened(rules[index].premises))
+      } else {
+        expect widened(assumptions).has(step.lemma)
+      }
+
+      expect shown.add(step.lemma)
+    }
+
+    expect steps.last()?.lemma == lemma and used.size == steps.size - 1
+  }
+}

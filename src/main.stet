@@ -11,6 +11,7 @@ import server/http
 import ./access
 import ./accounts
 import ./database
+import ./reports
 import ./declarations
 import ./reviews
 import ./proofs
@@ -24,6 +25,7 @@ fn add_routes(edit router: http.Router<Text>) {
   proofs.add_routes(edit router)
   reviews.add_routes(edit router)
   declarations.add_routes(edit router)
+  reports.add_routes(edit router)
   router.health("/healthz", () => true)
 }
 
