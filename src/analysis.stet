@@ -81,3 +81,57 @@ fn Analysis.tree_step(self, step: Step) -> TreeStep {
   source = @proofs[step.rule else return assumed]
   TreeStep { ..assumed, proof: source.id, uses: source.uses.map(used => used.id) }
 }
+
+// ## What remains
+
+// An accepted proof of an open claim, and the claims that it's waiting for.
+pub data Attempt is Json { proof: Int, missing: List<Int> }
+pub data OpenClaim is Json { id: Int, title: Text, attempts: List<Attempt> }
+pub data Assumption is Json { id: Int, title: Text }
+
+// What a claim rests on. If it's open, that's by any of its competing proofs, and `open` has the
+// claim itself. Otherwise `assumes` has what its tree does.
+pub data Remaining is Json { status: ClaimStatus, assumes: List<Assumption>, open: List<OpenClaim> }
+
+pub fn Analysis.remaining(self, id: Int) -> Remaining {
+  summary = @summaries([id])[0]
+  var open =
+    Map.of(summary.open, each => (each, OpenClaim { id: each, title: @title(each), attempts: [] }))
+  for source in @proofs {
+    edit waiting = open.get(source.proves.id) else continue
+    missing = source.uses.map(used => used.id).filter(used => @status(used) is :open)
+    waiting.attempts.push(Attempt { proof: source.id, missing })
+  }
+
+  Remaining {
+    status: summary.status,
+    assumes: summary.assumes.map(each => Assumption { id: each, title: @title(each) }),
+    open: open.values(),
+  }
+}
+
+fn Analysis.title(self, id: Int) -> Text { @claims[lemma_of(id)].title }
+
+// The same as Remaining, with only the ids.
+pub data Summary is Json {
+  id: Int,
+  title: Text,
+  status: ClaimStatus,
+  assumes: List<Int>,
+  open: List<Int>,
+}
+
+pub fn Analysis.summaries(self, ids: [Int]) -> List<Summary> {
+  dependencies = @closure.dependencies(@theory)
+  granted = @closure.steps.filter(step => step.rule is none).map(step => step.lemma).sorted()
+  ids.map(id => {
+    is_beneath = dependencies.reached([lemma_of(id)])
+    var open = List<Int>()
+    for lemma, is_established in @closure.is_established {
+      if is_beneath[lemma] and not is_established { open.push(id_of(lemma)) }
+    }
+
+    assumes = granted.filter(lemma => is_beneath[lemma]).map(id_of)
+    Summary { id, title: @title(id), status: @status(id), assumes, open }
+  })
+}

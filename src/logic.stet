@@ -103,3 +103,21 @@ pub fn Closure.tree(self, theory: Theory, lemma: Size) -> List<Step>? {
 
   @steps.filter(step => is_needed[step.lemma])
 }
+
+// Returns a graph from each established lemma to the premises in its tree, and from each open one
+// to the premises of all of its rules.
+pub fn Closure.dependencies(self, theory: Theory) -> Graph {
+  var premises = List.filled(theory.size, List<Int>())
+  for step in @steps {
+    for premise in theory.rules[step.rule else continue].premises {
+      premises[step.lemma].push(premise)
+    }
+  }
+
+  for rule in theory.rules {
+    if @is_established[rule.conclusion] { continue }
+    for premise in rule.premises { premises[rule.conclusion].push(premise) }
+  }
+
+  Graph.of_lists(premises)
+}

@@ -30,3 +30,28 @@ test "a tree goes down to assumptions, and takes another proof when one is suspe
     expect team.get("/claims/{top}/tree").json_at("assumes") == "[]"
   })
 }
+
+test "a goal shows what each of its accepted proofs still lacks, and what it assumes" {
+  with_server(() => {
+    team = new_team()
+    (goal, a, b) = (team.add_goal("goal"), team.add_claim("a"), team.add_claim("b"))
+    (axiom, idea) = (team.add_claim("axiom"), team.add_claim("idea"))
+    team.assume(axiom)
+    _ = (team.add_accepted(goal, [a, axiom]), team.add_accepted(goal, [a, b]))
+    _ = (team.add_accepted(a, [goal]), team.propose(goal, [idea]))
+
+    remaining = team.get("/claims/{goal}/remaining")
+    expect remaining.json_at("assumes") == `[{"id":4,"title":"axiom"}]`
+    expect remaining.json_at("open.0.attempts")
+      == `[{"proof":1,"missing":[2]},{"proof":2,"missing":[2,3]}]`
+    expect remaining.json_at("open.2") == `{"id":3,"title":"b","attempts":[]}`
+    expect team.get("/goals").json_at("items")
+      == `[{"id":1,"title":"goal","status":"open","assumes":[4],"open":[1,2,3]}]`
+
+    // Once one proof is complete, what the other lacks no longer matters.
+    _ = team.add_accepted(a, [])
+    expect team.get("/goals").json_at("items")
+      == `[{"id":1,"title":"goal","status":"established","assumes":[4],"open":[]}]`
+    expect team.get("/claims/6/remaining").status() == 404
+  })
+}
