@@ -135,3 +135,21 @@ pub fn Analysis.summaries(self, ids: [Int]) -> List<Summary> {
     Summary { id, title: @title(id), status: @status(id), assumes, open }
   })
 }
+
+// ## Unlocks
+
+pub data Ranked is Json { id: Int, title: Text, unlocks: Int }
+
+// Every open claim, with how many goals it would finish. Ties are in the order of their ids.
+pub fn Analysis.ranking(self) -> List<Ranked> {
+  @closure.ranking(@theory, @goals()).map(unlock => {
+    Ranked { id: id_of(unlock.lemma), title: @claims[unlock.lemma].title, unlocks: unlock.count }
+  })
+}
+
+// The ids of the goals that proving this claim would finish.
+pub fn Analysis.unlocked_by(self, id: Int) -> List<Int> {
+  @closure.unlocked_by(@theory, @goals(), lemma_of(id)).map(id_of)
+}
+
+fn Analysis.goals(self) -> List<Size> { lemmas_where(@claims, each => each.is_goal) }

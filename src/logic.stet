@@ -121,3 +121,23 @@ pub fn Closure.dependencies(self, theory: Theory) -> Graph {
 
   Graph.of_lists(premises)
 }
+
+// Returns the open goals that proving this lemma alone would establish.
+pub fn Closure.unlocked_by(self, theory: Theory, goals: [Size], lemma: Size) -> List<Size> {
+  var trial = copy self
+  trial.grant(theory, lemma)
+  goals.filter(goal => trial.is_established[goal] and not @is_established[goal])
+}
+
+pub data Unlock { lemma: Size, count: Size }
+
+// Returns each open lemma with the number of goals that it would unlock, highest first.
+pub fn Closure.ranking(self, theory: Theory, goals: [Size]) -> List<Unlock> {
+  var unlocks = List<Unlock>()
+  for lemma, is_established in @is_established {
+    if is_established { continue }
+    unlocks.push(Unlock { lemma, count: @unlocked_by(theory, goals, lemma).size })
+  }
+
+  unlocks.sorted_by(unlock => -unlock.count)
+}

@@ -83,3 +83,23 @@ test "a tree is complete, and has nothing to spare" (
     expect steps.last()?.lemma == lemma and used.size == steps.size - 1
   }
 }
+
+test "the ranking agrees with accepting each lemma in the slow model" (
+  rules: List<SmallRule>,
+  assumptions: Premises,
+  goals: Set<Lemma>,
+) {
+  known = slowly_established(rules, assumptions)
+  var expected = List<Unlock>()
+  for count in reverse 0..=lemma_count {
+    for lemma in 0..lemma_count {
+      after =
+        slowly_established(rules + [SmallRule { conclusion: lemma, premises: [] }], assumptions)
+      finished = goals.count(goal => after.has(goal) and not known.has(goal))
+      if not known.has(lemma) and finished == count { expected.push(Unlock { lemma, count }) }
+    }
+  }
+
+  theory = theory_of(rules)
+  expect theory.closure(widened(assumptions)).ranking(theory, widened(goals.keys())) == expected
+}

@@ -1,10 +1,11 @@
 // The routes that say where a project stands.
 import error
+import json { Json }
 import server/db { Page, Tx }
 import server/http
 import server/verbs { Verbs }
 import ./access { Member }
-import ./analysis { Remaining, Summary, Tree }
+import ./analysis { Ranked, Remaining, Summary, Tree }
 import ./inputs { Paging }
 import ./standing { Citation }
 import ./stored
@@ -13,6 +14,8 @@ pub fn add_routes(edit router: http.Router<Text>) {
   router.query("GET /projects/:project/claims/:id/tree", show_tree)
   router.query("GET /projects/:project/claims/:id/remaining", show_remaining)
   router.query("GET /projects/:project/goals", list_goals)
+  router.query("GET /projects/:project/claims/:id/unlocks", show_unlocks)
+  router.read("GET /projects/:project/ranking", show_ranking)
 }
 
 fn show_tree(member: Member, edit tx: Tx, id: Int) -> Tree {
@@ -31,4 +34,25 @@ fn list_goals(member: Member, edit tx: Tx, paging: Paging) -> Page<Summary> {
   page = tx.page<Citation>(access.claims(member).where("is_goal"), "id", paging.page())
   project = stored.analyzed(member, edit tx)
   Page { items: project.summaries(page.items.map(goal => goal.id)), next: page.next }
+}
+
+data Unlocks is Json { goals: List<Int> }
+
+fn show_unlocks(member: Member, edit tx: Tx, id: Int) -> Unlocks {
+  project = stored.analyzed(member, edit tx)
+  _ = error.found(project.find(id))
+  Unlocks { goals: project.unlocked_by(id) }
+}
+
+type Limit = Int where it >= 1
+data Top is http.Query { limit: Limit? = none }
+data Ranking is Json { items: List<Ranked> }
+
+// This tries every open claim, which can take seconds in the largest projects. So it gives back its
+// database connection first, and lets other requests run meanwhile.
+fn show_ranking(member: Member, request: http.Request, top: Top) -> Ranking {
+  project = db.snapshot(tx => stored.analyzed(member, edit tx))
+  var items = request.compute(() => project.ranking())
+  if top.limit is some(limit) and limit < items.size { items.truncate(limit) }
+  Ranking { items }
 }

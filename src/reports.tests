@@ -55,3 +55,27 @@ test "a goal shows what each of its accepted proofs still lacks, and what it ass
     expect team.get("/claims/6/remaining").status() == 404
   })
 }
+
+test "a lemma's count is the goals that it finishes alone" {
+  with_server(() => {
+    team = new_team()
+    (first, second, third) =
+      (team.add_goal("first"), team.add_goal("second"), team.add_goal("third"))
+    (key, half) = (team.add_claim("key"), team.add_claim("half"))
+    _ = (team.add_accepted(first, [key]), team.add_accepted(second, [first, key]))
+    _ = (team.add_accepted(third, [key, half]), team.propose(third, [half]))
+
+    ranking = team.get("/ranking")
+    expect ranking.json_at("items.0") == `{"id":4,"title":"key","unlocks":2}`
+    expect ranking.json_at("items.1") == `{"id":1,"title":"first","unlocks":1}`
+    expect ranking.json_at("items.4") == `{"id":5,"title":"half","unlocks":0}`
+    expect team.get("/ranking?limit=2").int_at("items.size") == 2
+    expect team.get("/claims/{key}/unlocks").json_at("goals") == json.encode([first, second])
+
+    _ = team.add_accepted(key, [])
+    expect team.is_established(first) and team.is_established(second)
+    expect team.get("/ranking").json_at("items")
+      == `[{"id":3,"title":"third","unlocks":1},{"id":5,"title":"half","unlocks":1}]`
+    expect team.get("/claims/{key}/unlocks").json_at("goals") == "[]"
+  })
+}
