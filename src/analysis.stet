@@ -125,6 +125,7 @@ pub fn Analysis.summaries(self, ids: [Int]) -> List<Summary> {
   dependencies = @closure.dependencies(@theory)
   granted = @closure.steps.filter(step => step.rule is none).map(step => step.lemma).sorted()
   ids.map(id => {
+    // allow(slow-guard): it checks one lemma.
     is_beneath = dependencies.reached([lemma_of(id)])
     var open = List<Int>()
     for lemma, is_established in @closure.is_established {

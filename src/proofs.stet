@@ -19,9 +19,10 @@ pub fn add_routes(edit router: http.Router<Text>) {
   router.change("DELETE /projects/:project/proofs/:id", withdraw)
 }
 
-// These bound the work of one read. Withdrawn proofs don't count.
-const max_proofs = 50_000
-const max_uses = 250_000
+// These bound the work of a ranking, which may follow every use for every open claim. Withdrawn
+// proofs don't count.
+const max_proofs = 25_000
+const max_uses = 100_000
 
 type Argument = Text
   where not it.is_blank() and it.char_count() <= 50_000, "must be 1 to 50,000 characters"

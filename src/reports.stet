@@ -15,7 +15,9 @@ pub fn add_routes(edit router: http.Router<Text>) {
   router.query("GET /projects/:project/claims/:id/remaining", show_remaining)
   router.query("GET /projects/:project/goals", list_goals)
   router.query("GET /projects/:project/claims/:id/unlocks", show_unlocks)
-  router.read("GET /projects/:project/ranking", show_ranking)
+  router.with(http.Options { time_limit: 2m }, slow => {
+    slow.read("GET /projects/:project/ranking", show_ranking)
+  })
 }
 
 fn show_tree(member: Member, edit tx: Tx, id: Int) -> Tree {

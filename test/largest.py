@@ -1,0 +1,135 @@
+#!/usr/bin/env python3
+"""Runs the built server on a project that's at every quota, in the shape that's slowest to rank:
+one ring of goals, so that each lemma unlocks all of them. It prints how long each request took."""
+import json, os, subprocess, time, urllib.error, urllib.request
+from concurrent.futures import ThreadPoolExecutor
+
+CLAIMS, PROOFS = 10_000, 25_000
+ADMIN = "the-admin-token-for-this-test"
+
+
+def call(token, method, path, body=None, status=200):
+    request = urllib.request.Request(
+        os.environ["URL"] + path,
+        method=method,
+        data=None if body is None else json.dumps(body).encode(),
+        headers={"authorization": f"Bearer {token}", "content-type": "application/json"},
+    )
+    began = time.monotonic()
+    try:
+        reply = urllib.request.urlopen(request, timeout=120)
+    except urllib.error.HTTPError as refusal:
+        reply = refusal
+    text = reply.read()
+    print(f"{time.monotonic() - began:6.2f} s  {method} {path.split('/', 3)[-1]}", flush=True)
+    assert reply.status == status, (method, path, reply.status, text[:300])
+    return json.loads(text) if text else None
+
+
+def wait_for_server():
+    for _ in range(300):
+        try:
+            return urllib.request.urlopen(os.environ["URL"] + "/healthz")
+        except OSError:
+            time.sleep(0.1)
+    raise SystemExit("the server didn't start")
+
+
+def run_sql(project, script):
+    command = ["psql", "-q1f-", "-v", "ON_ERROR_STOP=1", "-v", f"p={project}", os.environ["DATABASE_URL"]]
+    subprocess.run(command, input=script.encode(), check=True)
+
+
+def add_all_claims_but_one(project):
+    run_sql(project, f"""
+        insert into claim (project, id, title, revision, is_goal)
+          select :'p', n, repeat('t', 200), 1, true from generate_series(1, {CLAIMS - 1}) n;
+        insert into wording (project, claim_id, revision, statement, author)
+          select :'p', n, 1, 'it holds', 'ann' from generate_series(1, {CLAIMS - 1}) n;
+        """)
+
+
+def add_all_proofs_but_one(project):
+    """Each claim follows from the one before, and the other proofs use six claims each."""
+    run_sql(project, f"""
+        insert into proof (project, id, claim_id, revision, use_count, argument, author, decision, review_count)
+          select :'p', n, (n - 1) % {CLAIMS} + 1, 1, case when n <= {CLAIMS} then 1 else 6 end,
+            'clearly', 'ann', 'accepted', 1
+          from generate_series(1, {PROOFS - 1}) n;
+        insert into review (project, proof_id, number, verdict, reviewer, comment)
+          select project, id, 1, 'accepted', 'bo', '' from proof where project = :'p';
+        insert into premise (project, proof_id, claim_id, revision)
+          select project, id,
+            case when use_count = 1 then (claim_id + {CLAIMS} - 2) % {CLAIMS} + 1
+              else (id * 7919 + k * (id % 1499 + 1)) % {CLAIMS} + 1 end, 1
+          from proof, generate_series(1, use_count) k where project = :'p';
+        """)
+
+
+def cite(claim):
+    return {"id": claim, "revision": 1}
+
+
+def check():
+    ann, bo = (call(ADMIN, "POST", f"/accounts/{name}/token", status=201)["token"] for name in ["ann", "bo"])
+    project = call(ann, "POST", "/projects", {"title": "ring"}, 201)["id"]
+    at = f"/projects/{project}"
+    call(ann, "PUT", f"{at}/members/bo", {"role": "reviewer"}, 204)
+
+    def accept(proof):
+        version = call(bo, "GET", f"{at}/proofs/{proof}")["version"]
+        call(bo, "POST", f"{at}/proofs/{proof}/reviews", {"verdict": "accepted", "version": version}, 201)
+
+    def propose(uses, status):
+        body = {"proves": cite(1), "uses": [cite(used) for used in uses], "argument": "𝔸" * 50_000}
+        return call(ann, "POST", f"{at}/proofs", body, status)
+
+    # The last claim, proof and use fit, and no more do.
+    add_all_claims_but_one(project)
+    longest = {"title": "𝔸" * 200, "statement": "𝔸" * 20_000}
+    assert call(ann, "POST", f"{at}/claims", longest, 201)["id"] == CLAIMS
+    assert call(ann, "POST", f"{at}/claims", longest, 409)["code"] == "over_quota"
+    call(ann, "PUT", f"{at}/goals/{CLAIMS}", status=204)
+    add_all_proofs_but_one(project)
+    assert propose(range(2, 9), 409)["code"] == "over_quota"
+    accept(propose(range(2, 8), 201)["id"])
+    assert propose([], 409)["code"] == "over_quota"
+
+    # The ring supports only itself. Two members rank it at once, and other reads go on meanwhile.
+    with ThreadPoolExecutor(2) as pool:
+        rankings = [pool.submit(call, who, "GET", f"{at}/ranking") for who in [ann, bo]]
+        for _ in range(8):
+            assert call(bo, "GET", f"{at}/claims/1")["status"] == "open"
+        for ranking in rankings:
+            assert [item["unlocks"] for item in ranking.result()["items"]] == [CLAIMS] * CLAIMS
+    assert len(call(ann, "GET", f"{at}/claims/1/unlocks")["goals"]) == CLAIMS
+    assert len(call(ann, "GET", f"{at}/claims/1/remaining")["open"]) == CLAIMS
+    assert [len(goal["open"]) for goal in call(ann, "GET", f"{at}/goals")["items"]] == [CLAIMS] * 100
+    assert {claim["status"] for claim in call(ann, "GET", f"{at}/claims")["items"]} == {"open"}
+    assert len(call(ann, "GET", f"{at}/proofs?proves=1")["items"]) == 4
+    assert call(ann, "GET", f"{at}/proofs?uses=1")["items"]
+
+    call(ann, "PUT", f"{at}/assumptions/1", {"revision": 1}, 204)
+    assert call(ann, "GET", f"{at}/ranking")["items"] == []
+    shown = set()
+    for step in call(ann, "GET", f"{at}/claims/{CLAIMS}/tree")["steps"]:
+        assert shown.issuperset(step["uses"]) and (step["proof"] is None) == (step["id"] == 1)
+        shown.add(step["id"])
+    assert CLAIMS in shown
+
+    call(ann, "PUT", f"{at}/claims/1/statement", {"revision": 1, "statement": "it might hold"})
+    assert call(ann, "GET", f"{at}/claims/{CLAIMS}")["status"] == "open"
+
+    # Withdrawn proofs make room, here for one that uses every other claim.
+    run_sql(project, "update proof set decision = 'withdrawn' where id > 23000")
+    body = {"proves": cite(2), "uses": [cite(used) for used in range(3, CLAIMS + 1)], "argument": "all"}
+    accept(call(ann, "POST", f"{at}/proofs", body, 201)["id"])
+
+
+server = subprocess.Popen([os.environ["PROGRAM"]], env={**os.environ, "ADMIN_TOKEN": ADMIN})
+try:
+    wait_for_server()
+    check()
+finally:
+    server.terminate()
+    server.wait()
