@@ -8,13 +8,15 @@ import ./standing { Claim, Proof, Revisions }
 // A claim's id is one more than its lemma, which is its index in `claims`. `proofs` has those that
 // count, and each is the rule at the same index.
 pub type Analysis { claims: List<Claim>, proofs: List<Proof>, theory: Theory, closure: Closure }
+  claim @theory.size == @claims.size and @closure.solves(@theory, @theory.assumptions)
 
 // `claims` has all of the project's, in the order of their ids.
 pub fn Analysis.of(take claims: List<Claim>, take proofs: List<Proof>) -> Analysis {
   present = Revisions { by_claim: claims.map(each => each.revision) }
   proofs.retain(each => each.status(present) is :accepted)
-  theory = Theory.new(claims.size, proofs.map(rule_of))
-  closure = theory.closure(lemmas_where(claims, each => each.is_assumed()))
+  assumptions = lemmas_where(claims, each => each.is_assumed())
+  theory = Theory.new(claims.size, proofs.map(rule_of), assumptions)
+  closure = theory.closure()
   Analysis { claims, proofs, theory, closure }
 }
 
@@ -150,6 +152,8 @@ pub fn Analysis.ranking(self) -> List<Ranked> {
 
 // The ids of the goals that proving this claim would finish.
 pub fn Analysis.unlocked_by(self, id: Int) -> List<Int> {
+  require 1 <= id <= @claims.size
+
   @closure.unlocked_by(@theory, @goals(), lemma_of(id)).map(id_of)
 }
 

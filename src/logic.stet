@@ -3,24 +3,90 @@
 
 import graph { Graph }
 
+part proofs/logic
+
 pub data Rule { conclusion: Size, premises: List<Size> }
-
-// `users[lemma]` has the index of each rule that uses the lemma, once for each time that it does.
-pub type Theory { pub readonly size: Size, pub readonly rules: List<Rule>, users: List<List<Size>> }
-
-pub fn Theory.new(size: Size, take rules: List<Rule>) -> Theory {
-  require rules.all(rule => rule.conclusion < size and rule.premises.all(premise => premise < size))
-
-  var users = List.filled(size, List<Size>())
-  for index, rule in rules {
-    for premise in rule.premises { users[premise].push(index) }
-  }
-
-  Theory { size, rules, users }
-}
 
 // Why a lemma is established: by the rule at this index, or with none, because it was granted.
 pub data Step { lemma: Size, rule: Size? }
+
+// ## What it means to be established
+
+pub spec fn has(set: [Bool], lemma: Int) -> Bool { 0 <= lemma < set.size and set[lemma] }
+
+// The set has every assumption, and no rule leads out of it.
+pub spec fn is_closed(set: [Bool], rules: [Rule], assumptions: [Size]) -> Bool {
+  (every lemma in assumptions { has(set, lemma) }) and every rule in rules {
+    if every premise in rule.premises { has(set, premise) } { has(set, rule.conclusion) }
+  }
+}
+
+// A lemma follows if no closed set can leave it out.
+pub spec fn follows(lemma: Int, rules: [Rule], assumptions: [Size]) -> Bool {
+  every set: List<Bool> {
+    if is_closed(set, rules, assumptions) { has(set, lemma) }
+  }
+}
+
+// Each step is an assumption, or a rule whose premises all have earlier steps.
+pub spec fn is_derivation(steps: [Step], rules: [Rule], assumptions: [Size]) -> Bool {
+  every at, step in steps { is_justified(step, steps[..at], rules, assumptions) }
+}
+
+pub spec fn is_justified(step: Step, earlier: [Step], rules: [Rule], assumptions: [Size]) -> Bool {
+  index = step.rule else return assumptions.has(step.lemma)
+  index < rules.size
+    and rules[index].conclusion == step.lemma
+    and every premise in rules[index].premises { shows(earlier, premise) }
+}
+
+pub spec fn shows(steps: [Step], lemma: Int) -> Bool {
+  any step in steps { step.lemma == lemma }
+}
+
+// ## Working it out
+
+// `users[lemma]` has the index of each rule that uses the lemma, once for each time that it does.
+pub type Theory {
+  pub readonly size: Size,
+  pub readonly rules: List<Rule>,
+  pub readonly assumptions: List<Size>,
+  users: List<List<Size>>,
+}
+  claim are_below(@size, @rules, @assumptions)
+  claim @users.size == @size and lists_users(@users, @rules)
+
+pub fn Theory.new(size: Size, take rules: List<Rule>, take assumptions: List<Size>) -> Theory {
+  require rules.all(rule => rule.conclusion < size and rule.premises.all(premise => premise < size))
+  require assumptions.all(lemma => lemma < size)
+  claim result.size == size and result.rules == old rules and result.assumptions == old assumptions
+
+  var users = List.filled(size, List<Size>())
+  for index, rule in rules {
+    invariant users.size == size and lists_users(users, rules[..index])
+
+    for at, premise in rule.premises {
+      invariant users.size == size
+      invariant every lemma in 0..size {
+        every user in users[lemma] { user <= index }
+      }
+
+      invariant every lemma in 0..size {
+        every user in 0..index {
+          users[lemma].count_of(user) == rules[user].premises.count_of(lemma)
+        }
+      }
+
+      invariant every lemma in 0..size {
+        users[lemma].count_of(index) == rule.premises[..at].count_of(lemma)
+      }
+
+      users[premise].push(index)
+    }
+  }
+
+  Theory { size, rules, assumptions, users }
+}
 
 // All that's established in a theory. A step is only taken once its premises' steps have been, so
 // lemmas that support only each other never get one.
@@ -30,8 +96,12 @@ pub type Closure {
   missing: List<Size>,  // For each rule, how many of its premises aren't established.
 }
 
-pub fn Theory.closure(self, assumptions: [Size]) -> Closure {
-  require assumptions.all(lemma => lemma < @size)
+pub fn Theory.closure(self) -> Closure {
+  claim result.solves(self, @assumptions)
+  claim result.is_established.size == @size
+  claim every lemma in 0..@size {
+    result.is_established[lemma] == follows(lemma, @rules, @assumptions)
+  }
 
   var closure = Closure {
     steps: [],
@@ -41,17 +111,35 @@ pub fn Theory.closure(self, assumptions: [Size]) -> Closure {
 
   var outright = List<Step>()
   for index, rule in @rules {
+    invariant every step in outright {
+      step.lemma < @size and is_justified(step, [], @rules, @assumptions)
+    }
+
+    invariant every each in @rules[..index] {
+      if each.premises.is_empty() { shows(outright, each.conclusion) }
+    }
+
     if rule.premises.is_empty() { outright.push(Step { lemma: rule.conclusion, rule: index }) }
   }
 
-  closure.settle(self, outright)
-  for lemma in @deepest_first(assumptions) { closure.grant(self, lemma) }
+  closure.settle(self, outright, proof_only(@assumptions))
+  ordered = @deepest_first(@assumptions)
+  for at, lemma in ordered {
+    invariant closure.is_sound(self, @assumptions) and closure.is_settled(self, [])
+    invariant every done in ordered[..at] { has(closure.is_established, done) }
+
+    closure.settle(self, [Step { lemma, rule: none }], proof_only(@assumptions))
+  }
+
+  proof solution_is_exact(closure, self, @assumptions)
   closure
 }
 
 // Puts each lemma after those that its rules rest on, as far as cycles allow. Granted in this
 // order, an assumption that has since been proved from the others gets a rule, and isn't relied on.
 fn Theory.deepest_first(self, lemmas: [Size]) -> List<Size> {
+  claim is_permutation(result, lemmas)
+
   var premises = List.filled(@size, List<Int>())
   for rule in @rules {
     for premise in rule.premises { premises[rule.conclusion].push(premise) }
@@ -64,26 +152,91 @@ fn Theory.deepest_first(self, lemmas: [Size]) -> List<Size> {
   lemmas.sorted_by(lemma => depth_order[lemma])
 }
 
-// Establishes the lemma if it isn't already, and all that then follows.
-fn Closure.grant(edit self, theory: Theory, lemma: Size) {
-  @settle(theory, [Step { lemma, rule: none }])
-}
-
 // Takes the steps that are ready, and each that they make ready, in time linear in the theory.
-fn Closure.settle(edit self, theory: Theory, take ready: List<Step>) {
+fn Closure.settle(
+  edit self,
+  theory: Theory,
+  take ready: List<Step>,
+  granted: ProofOnly<List<Size>>,
+) {
+  proved require @is_sound(theory, granted) and @is_settled(theory, ready)
+  proved require every step in ready {
+    step.lemma < theory.size and is_justified(step, @steps, theory.rules, granted)
+  }
+
+  claim @is_sound(theory, granted) and @is_settled(theory, [])
+  claim every step in old ready { has(@is_established, step.lemma) }
+  claim every lemma in 0..theory.size {
+    if (old @is_established)[lemma] { @is_established[lemma] }
+  }
+
   var next = 0
   while next < ready.size {
+    invariant 0 <= next <= ready.size and (old ready).is_prefix_of(ready)
+    invariant @is_sound(theory, granted) and @is_settled(theory, ready)
+    invariant every each in ready {
+      each.lemma < theory.size and is_justified(each, @steps, theory.rules, granted)
+    }
+
+    invariant every at in 0..next { @is_established[ready[at].lemma] }
+    invariant every lemma in 0..theory.size {
+      if (old @is_established)[lemma] { @is_established[lemma] }
+    }
+
     step = ready[next]
     next += 1
-    if @is_established[step.lemma] { continue }
+    if not @is_established[step.lemma] { @take_step(theory, step, edit ready, granted) }
+  }
+}
 
-    @is_established[step.lemma] = true
-    @steps.push(step)
-    for user in theory.users[step.lemma] {
-      @missing[user] -= 1
-      if @missing[user] == 0 {
-        ready.push(Step { lemma: theory.rules[user].conclusion, rule: user })
-      }
+// Establishes the step's lemma, and adds a step for each rule that was waiting for only that.
+fn Closure.take_step(
+  edit self,
+  theory: Theory,
+  step: Step,
+  edit ready: List<Step>,
+  granted: ProofOnly<List<Size>>,
+) {
+  proved require @is_sound(theory, granted) and @is_settled(theory, ready)
+  proved require step.lemma < theory.size and not @is_established[step.lemma]
+  proved require is_justified(step, @steps, theory.rules, granted)
+  proved require every each in ready {
+    each.lemma < theory.size and is_justified(each, @steps, theory.rules, granted)
+  }
+
+  claim @is_sound(theory, granted) and @is_settled(theory, ready)
+  claim every each in ready {
+    each.lemma < theory.size and is_justified(each, @steps, theory.rules, granted)
+  }
+
+  claim @is_established == (old @is_established).with_item_at(step.lemma, true)
+  claim (old ready).is_prefix_of(ready)
+
+  @is_established[step.lemma] = true
+  @steps.push(step)
+  proof derivation_grows(old @steps, step, theory.rules, granted)
+  prove every rule in theory.rules {
+    lacking(rule.premises, old @is_established)
+      == lacking(rule.premises, @is_established) + rule.premises.count_of(step.lemma)
+  } by {
+    lacking_falls(rule.premises, old @is_established, step.lemma)
+  }
+
+  users = theory.users[step.lemma]
+  for at, user in users {
+    invariant @missing.size == theory.rules.size and (old ready).is_prefix_of(ready)
+    invariant every index, rule in theory.rules {
+      @missing[index] == lacking(rule.premises, @is_established) + users[at..].count_of(index)
+    }
+
+    invariant @is_settled(theory, ready)
+    invariant every each in ready {
+      each.lemma < theory.size and is_justified(each, @steps, theory.rules, granted)
+    }
+
+    @missing[user] -= 1
+    if @missing[user] == 0 {
+      ready.push(Step { lemma: theory.rules[user].conclusion, rule: user })
     }
   }
 }
@@ -122,10 +275,32 @@ pub fn Closure.dependencies(self, theory: Theory) -> Graph {
   Graph.of_lists(premises)
 }
 
+// ## Unlocks
+
+// The goal is open, and follows once a proof of the lemma that needs nothing else is accepted.
+pub spec fn finishes(lemma: Size, goal: Size, theory: Theory) -> Bool {
+  not follows(goal, theory.rules, theory.assumptions)
+    and follows(goal, theory.rules + [Rule { conclusion: lemma, premises: [] }], theory.assumptions)
+}
+
 // Returns the open goals that proving this lemma alone would establish.
 pub fn Closure.unlocked_by(self, theory: Theory, goals: [Size], lemma: Size) -> List<Size> {
+  proved require @solves(theory, theory.assumptions)
+  proved require lemma < theory.size and every goal in goals { goal < theory.size }
+  claim result == goals.filter(goal => finishes(lemma, goal, theory))
+
+  spec granted = theory.assumptions + [lemma]
+  proof derivation_allows_more(@steps, theory.rules, theory.assumptions, granted)
   var trial = copy self
-  trial.grant(theory, lemma)
+  trial.settle(theory, [Step { lemma, rule: none }], proof_only(granted))
+
+  proof solution_is_exact(self, theory, theory.assumptions)
+  proof solution_is_exact(trial, theory, granted)
+  proof proving_is_like_assuming(lemma, theory.rules, theory.assumptions)
+  prove every goal in goals {
+    finishes(lemma, goal, theory) == (trial.is_established[goal] and not @is_established[goal])
+  }
+
   goals.filter(goal => trial.is_established[goal] and not @is_established[goal])
 }
 
@@ -133,8 +308,31 @@ pub data Unlock { lemma: Size, count: Size }
 
 // Returns each open lemma with the number of goals that it would unlock, highest first.
 pub fn Closure.ranking(self, theory: Theory, goals: [Size]) -> List<Unlock> {
+  proved require @solves(theory, theory.assumptions)
+  proved require every goal in goals { goal < theory.size }
+  claim every unlock in result {
+    unlock.lemma < theory.size
+      and unlock.count == goals.count(goal => finishes(unlock.lemma, goal, theory))
+  }
+
+  claim every lemma in 0..theory.size {
+    result.count(unlock => unlock.lemma == lemma) == if @is_established[lemma] { 0 } else { 1 }
+  }
+
+  claim every at in 1..result.size { result[at - 1].count >= result[at].count }
+
   var unlocks = List<Unlock>()
   for lemma, is_established in @is_established {
+    invariant every unlock in unlocks {
+      unlock.lemma < lemma
+        and unlock.count == goals.count(goal => finishes(unlock.lemma, goal, theory))
+    }
+
+    invariant every other in 0..theory.size {
+      unlocks.count(unlock => unlock.lemma == other)
+        == if other >= lemma or @is_established[other] { 0 } else { 1 }
+    }
+
     if is_established { continue }
     unlocks.push(Unlock { lemma, count: @unlocked_by(theory, goals, lemma).size })
   }

@@ -6,8 +6,12 @@ data SmallRule { conclusion: Lemma, premises: Premises }
 
 fn rule(conclusion: Size, take premises: List<Size>) -> Rule { Rule { conclusion, premises } }
 
-fn theory_of(rules: [SmallRule]) -> Theory {
-  Theory.new(lemma_count, rules.map(small => rule(small.conclusion, widened(small.premises))))
+fn theory_of(rules: [SmallRule], assumptions: [Lemma]) -> Theory {
+  Theory.new(
+    lemma_count,
+    rules.map(small => rule(small.conclusion, widened(small.premises))),
+    widened(assumptions),
+  )
 }
 
 fn widened(lemmas: [Lemma]) -> List<Size> { lemmas.map(lemma => Size(lemma)) }
@@ -25,42 +29,45 @@ fn slowly_established(rules: [SmallRule], assumptions: [Lemma]) -> Set<Lemma> {
 }
 
 test "the closure agrees with a slow model" (rules: List<SmallRule>, assumptions: Premises) {
-  closure = theory_of(rules).closure(widened(assumptions))
+  closure = theory_of(rules, assumptions).closure()
   known = slowly_established(rules, assumptions)
   expect closure.steps.size == known.size
   for lemma in 0..lemma_count { expect closure.is_established[lemma] == known.has(lemma) }
 }
 
 test "lemmas that support only each other aren't established, until one has other support" {
-  theory = Theory.new(3, [rule(0, [1]), rule(1, [0]), rule(2, [2])])
-  expect theory.closure([]).steps.is_empty()
-  expect theory.closure([1]).is_established == [true, true, false]
+  rules = [rule(0, [1]), rule(1, [0]), rule(2, [2])]
+  expect Theory.new(3, rules, []).closure().steps.is_empty()
+  expect Theory.new(3, rules, [1]).closure().is_established == [true, true, false]
 }
 
 test "a rule needs all of its premises, and a lemma only one of its rules" {
-  theory = Theory.new(4, [rule(0, [1, 2]), rule(0, [3, 3])])
-  expect not theory.closure([1]).is_established[0]
-  expect theory.closure([1, 2]).is_established[0]
-  expect theory.closure([3]).is_established[0]
+  rules = [rule(0, [1, 2]), rule(0, [3, 3])]
+  expect not Theory.new(4, rules, [1]).closure().is_established[0]
+  expect Theory.new(4, rules, [1, 2]).closure().is_established[0]
+  expect Theory.new(4, rules, [3]).closure().is_established[0]
 }
 
 test "an assumption that's proved from the others isn't relied on" {
-  theory = Theory.new(3, [rule(0, [1]), rule(1, [2])])
-  expect theory.closure([0, 1, 2]).steps.filter(step => step.rule is none).map(step => step.lemma)
+  rules = [rule(0, [1]), rule(1, [2])]
+  expect Theory.new(3, rules, [0, 1, 2])
+      .closure().steps
+      .filter(step => step.rule is none)
+      .map(step => step.lemma)
     == [2]
 }
 
 test "of two assumptions that prove each other, one is still relied on" {
-  theory = Theory.new(2, [rule(0, [1]), rule(1, [0])])
-  expect theory.closure([0, 1]).steps.count(step => step.rule is none) == 1
+  rules = [rule(0, [1]), rule(1, [0])]
+  expect Theory.new(2, rules, [0, 1]).closure().steps.count(step => step.rule is none) == 1
 }
 
 test "a tree is complete, and has nothing to spare" (
   rules: List<SmallRule>,
   assumptions: Premises,
 ) {
-  theory = theory_of(rules)
-  closure = theory.closure(widened(assumptions))
+  theory = theory_of(rules, assumptions)
+  closure = theory.closure()
   for lemma in 0..lemma_count {
     steps = closure.tree(theory, lemma) else {
       expect not slowly_established(rules, assumptions).has(lemma)
@@ -100,6 +107,6 @@ test "the ranking agrees with accepting each lemma in the slow model" (
     }
   }
 
-  theory = theory_of(rules)
-  expect theory.closure(widened(assumptions)).ranking(theory, widened(goals.keys())) == expected
+  theory = theory_of(rules, assumptions)
+  expect theory.closure().ranking(theory, widened(goals.keys())) == expected
 }

@@ -1,0 +1,117 @@
+// The invariants and lemmas behind logic.stet's claims.
+part of logic
+
+spec fn are_below(size: Int, rules: [Rule], assumptions: [Size]) -> Bool {
+  (every lemma in assumptions { lemma < size }) and every rule in rules {
+    rule.conclusion < size and every premise in rule.premises { premise < size }
+  }
+}
+
+spec fn lists_users(users: [List<Size>], rules: [Rule]) -> Bool {
+  every lemma in 0..users.size {
+    (every user in users[lemma] { user < rules.size }) and every user in 0..rules.size {
+      users[lemma].count_of(user) == rules[user].premises.count_of(lemma)
+    }
+  }
+}
+
+// How many of the premises aren't in the set.
+spec fn lacking(premises: [Size], set: [Bool]) -> Int {
+  claim result >= 0
+  claim (result == 0) == every premise in premises { has(set, premise) }
+
+  premises.count(premise => not has(set, premise))
+}
+
+// The steps are a derivation of just what's marked as established, and the counts are right.
+spec fn Closure.is_sound(self, theory: Theory, granted: [Size]) -> Bool {
+  @is_established.size == theory.size
+    and @missing.size == theory.rules.size
+    and is_derivation(@steps, theory.rules, granted)
+    and (every step in @steps { has(@is_established, step.lemma) })
+    and (every lemma in 0..theory.size {
+      if @is_established[lemma] { shows(@steps, lemma) }
+    })
+    and every index, rule in theory.rules {
+      @missing[index] == lacking(rule.premises, @is_established)
+    }
+}
+
+// Each rule that lacks nothing has had its effect, or is about to.
+spec fn Closure.is_settled(self, theory: Theory, ready: [Step]) -> Bool {
+  @missing.size == theory.rules.size and every index, rule in theory.rules {
+    if @missing[index] == 0 {
+      has(@is_established, rule.conclusion) or shows(ready, rule.conclusion)
+    }
+  }
+}
+
+// This is the closure of the theory's rules and these lemmas.
+pub spec fn Closure.solves(self, theory: Theory, granted: [Size]) -> Bool {
+  @is_sound(theory, granted)
+    and @is_settled(theory, [])
+    and every lemma in granted { has(@is_established, lemma) }
+}
+
+proof fn lacking_falls(premises: [Size], set: [Bool], lemma: Size) {
+  require lemma < set.size and not set[lemma]
+  claim lacking(premises, set)
+    == lacking(premises, set.with_item_at(lemma, true)) + premises.count_of(lemma)
+}
+
+proof fn derivation_grows(steps: [Step], step: Step, rules: [Rule], granted: [Size]) {
+  require is_derivation(steps, rules, granted), is_justified(step, steps, rules, granted)
+  claim is_derivation(steps + [step], rules, granted)
+}
+
+proof fn derivation_stays_inside(
+  steps: [Step],
+  rules: [Rule],
+  granted: [Size],
+  set: [Bool],
+  count: Int,
+) {
+  require is_derivation(steps, rules, granted),
+    is_closed(set, rules, granted),
+    0 <= count <= steps.size
+  claim every at in 0..count { has(set, steps[at].lemma) }
+
+  if count > 0 {
+    derivation_stays_inside(steps, rules, granted, set, count - 1)
+    prove is_justified(steps[count - 1], steps[..count - 1], rules, granted)
+    prove has(set, steps[count - 1].lemma)
+  }
+}
+
+proof fn solution_is_exact(closure: Closure, theory: Theory, granted: [Size]) {
+  require closure.solves(theory, granted)
+  claim every lemma in 0..theory.size {
+    closure.is_established[lemma] == follows(lemma, theory.rules, granted)
+  }
+
+  prove is_closed(closure.is_established, theory.rules, granted)
+  prove every set: List<Bool> {
+    if is_closed(set, theory.rules, granted) {
+      every step in closure.steps { has(set, step.lemma) }
+    }
+  } by {
+    derivation_stays_inside(closure.steps, theory.rules, granted, set, closure.steps.size)
+  }
+}
+
+proof fn derivation_allows_more(steps: [Step], rules: [Rule], granted: [Size], more: [Size]) {
+  require is_derivation(steps, rules, granted), every lemma in granted { more.has(lemma) }
+  claim is_derivation(steps, rules, more)
+}
+
+proof fn proving_is_like_assuming(lemma: Size, rules: [Rule], assumptions: [Size]) {
+  spec with_proof = rules + [Rule { conclusion: lemma, premises: [] }]
+  claim every goal: Size {
+    follows(goal, with_proof, assumptions) == follows(goal, rules, assumptions + [lemma])
+  }
+
+  prove with_proof[rules.size].conclusion == lemma
+  prove every set: List<Bool> {
+    is_closed(set, with_proof, assumptions) == is_closed(set, rules, assumptions + [lemma])
+  }
+}
