@@ -63,6 +63,8 @@ pub data Tree is Json { assumes: List<Int>, steps: List<TreeStep> }
 
 // Returns none if the claim is open.
 pub fn Analysis.tree(self, id: Int) -> Tree? {
+  require 1 <= id <= @claims.size
+
   steps = try @closure.tree(@theory, lemma_of(id))
   Tree {
     assumes: steps.filter(step => step.rule is none).map(step => id_of(step.lemma)).sorted(),

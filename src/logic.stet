@@ -44,6 +44,15 @@ pub spec fn shows(steps: [Step], lemma: Int) -> Bool {
   any step in steps { step.lemma == lemma }
 }
 
+// None of these lemmas is assumed, and every rule for one of them uses one of them.
+pub spec fn is_circular(circle: [Size], rules: [Rule], assumptions: [Size]) -> Bool {
+  (every lemma in assumptions { not circle.has(lemma) }) and every rule in rules {
+    if circle.has(rule.conclusion) {
+      any premise in rule.premises { circle.has(premise) }
+    }
+  }
+}
+
 // ## Working it out
 
 // `users[lemma]` has the index of each rule that uses the lemma, once for each time that it does.
@@ -103,6 +112,13 @@ pub fn Theory.closure(self) -> Closure {
     result.is_established[lemma] == follows(lemma, @rules, @assumptions)
   }
 
+  // Lemmas that support only each other are never established.
+  claim every circle: List<Size> {
+    if is_circular(circle, @rules, @assumptions) {
+      every lemma in circle { not has(result.is_established, lemma) }
+    }
+  }
+
   var closure = Closure {
     steps: [],
     is_established: List.filled(@size, false),
@@ -132,6 +148,14 @@ pub fn Theory.closure(self) -> Closure {
   }
 
   proof solution_is_exact(closure, self, @assumptions)
+  prove every circle: List<Size> {
+    if is_circular(circle, @rules, @assumptions) {
+      every step in closure.steps { not circle.has(step.lemma) }
+    }
+  } by {
+    derivation_avoids(closure.steps, @rules, @assumptions, circle, closure.steps.size)
+  }
+
   closure
 }
 
@@ -241,19 +265,45 @@ fn Closure.take_step(
   }
 }
 
+// ## Trees
+
 // Returns the steps that establish the lemma, ending with its own, or none if it's open. A lemma
 // that several branches use has one step, since a nested tree could be exponentially large.
 pub fn Closure.tree(self, theory: Theory, lemma: Size) -> List<Step>? {
+  proved require @solves(theory, theory.assumptions) and lemma < theory.size
+  claim (result is none) == not @is_established[lemma]
+  claim if result is some(steps) {
+    is_derivation(steps, theory.rules, theory.assumptions) and shows(steps, lemma)
+  }
+
   if not @is_established[lemma] { return none }
 
   var is_needed = List.filled(theory.size, false)
   is_needed[lemma] = true
-  for step in reverse @steps {
+  for at, step in reverse @steps {
+    invariant is_needed.size == theory.size and is_needed[lemma]
+    invariant every later in at..@steps.size {
+      keeps_premises(is_needed, @steps[later], theory.rules)
+    }
+
     if is_needed[step.lemma] and step.rule is some(rule) {
-      for premise in theory.rules[rule].premises { is_needed[premise] = true }
+      spec marked = is_needed
+      premises = theory.rules[rule].premises
+      for done, premise in premises {
+        invariant is_needed.size == theory.size
+        invariant every other in 0..theory.size {
+          is_needed[other] == (marked[other] or premises[..done].has(other))
+        }
+
+        is_needed[premise] = true
+      }
+
+      prove is_justified(step, @steps[..at], theory.rules, theory.assumptions)
+      prove every later in at..@steps.size { not premises.has(@steps[later].lemma) }
     }
   }
 
+  proof part_is_derivation(@steps, theory.rules, theory.assumptions, is_needed)
   @steps.filter(step => is_needed[step.lemma])
 }
 

@@ -23,11 +23,14 @@ spec fn lacking(premises: [Size], set: [Bool]) -> Int {
   premises.count(premise => not has(set, premise))
 }
 
-// The steps are a derivation of just what's marked as established, and the counts are right.
+// The steps are a derivation with one step for each established lemma, and the counts are right.
 spec fn Closure.is_sound(self, theory: Theory, granted: [Size]) -> Bool {
   @is_established.size == theory.size
     and @missing.size == theory.rules.size
     and is_derivation(@steps, theory.rules, granted)
+    and (every at in 0..@steps.size {
+      every earlier in 0..at { @steps[earlier].lemma != @steps[at].lemma }
+    })
     and (every step in @steps { has(@is_established, step.lemma) })
     and (every lemma in 0..theory.size {
       if @is_established[lemma] { shows(@steps, lemma) }
@@ -113,5 +116,57 @@ proof fn proving_is_like_assuming(lemma: Size, rules: [Rule], assumptions: [Size
   prove with_proof[rules.size].conclusion == lemma
   prove every set: List<Bool> {
     is_closed(set, with_proof, assumptions) == is_closed(set, rules, assumptions + [lemma])
+  }
+}
+
+proof fn derivation_avoids(
+  steps: [Step],
+  rules: [Rule],
+  granted: [Size],
+  circle: [Size],
+  count: Int,
+) {
+  require is_derivation(steps, rules, granted),
+    is_circular(circle, rules, granted),
+    0 <= count <= steps.size
+  claim every at in 0..count { not circle.has(steps[at].lemma) }
+
+  if count > 0 {
+    derivation_avoids(steps, rules, granted, circle, count - 1)
+    prove is_justified(steps[count - 1], steps[..count - 1], rules, granted)
+    prove not circle.has(steps[count - 1].lemma)
+  }
+}
+
+// If the step's lemma is kept, so are its premises.
+spec fn keeps_premises(kept: [Bool], step: Step, rules: [Rule]) -> Bool {
+  index = step.rule else return true
+  if has(kept, step.lemma) and index < rules.size {
+    every premise in rules[index].premises { has(kept, premise) }
+  } else {
+    true
+  }
+}
+
+proof fn part_is_derivation(steps: [Step], rules: [Rule], granted: [Size], kept: [Bool]) {
+  require is_derivation(steps, rules, granted)
+  require every step in steps { step.lemma < kept.size and keeps_premises(kept, step, rules) }
+  claim is_derivation(steps.filter(step => kept[step.lemma]), rules, granted)
+  claim every step in steps {
+    if kept[step.lemma] { shows(steps.filter(each => kept[each.lemma]), step.lemma) }
+  }
+
+  if steps.last() is some(last) {
+    earlier = steps[..steps.size - 1]
+    prove is_derivation(earlier, rules, granted)
+    part_is_derivation(earlier, rules, granted, kept)
+    shorter = earlier.filter(step => kept[step.lemma])
+    prove steps.filter(step => kept[step.lemma])
+      == if kept[last.lemma] { shorter + [last] } else { shorter }
+    if kept[last.lemma] {
+      prove is_justified(last, earlier, rules, granted)
+      prove is_justified(last, shorter, rules, granted)
+      derivation_grows(shorter, last, rules, granted)
+    }
   }
 }
