@@ -3,15 +3,44 @@
 
 import json { Json }
 import ./logic { Closure, Rule, Step, Theory }
-import ./standing { Claim, Proof, Revisions }
+import ./standing { Citation, Claim, Proof, Revisions }
+
+// A proof counts if it's accepted, and no claim that it proves or uses has been reworded since.
+spec fn counts(source: Proof, claims: [Claim]) -> Bool {
+  source.decision is :accepted
+    and is_unchanged(source.proves, claims)
+    and every used in source.uses { is_unchanged(used, claims) }
+}
+
+spec fn is_unchanged(cited: Citation, claims: [Claim]) -> Bool {
+  1 <= cited.id <= claims.size and claims[cited.id - 1].revision == cited.revision
+}
+
+spec fn says_the_same(rule: Rule, source: Proof) -> Bool {
+  rule.conclusion == source.proves.id - 1
+    and rule.premises.size == source.uses.size
+    and every at, used in source.uses { rule.premises[at] == used.id - 1 }
+}
 
 // A claim's id is one more than its lemma, which is its index in `claims`. `proofs` has those that
 // count, and each is the rule at the same index.
 pub type Analysis { claims: List<Claim>, proofs: List<Proof>, theory: Theory, closure: Closure }
   claim @theory.size == @claims.size and @closure.solves(@theory, @theory.assumptions)
+  // Nothing is relied on for a wording that nobody approved.
+  claim every source in @proofs { counts(source, @claims) }
+  claim @theory.rules.size == @proofs.size
+    and every at, source in @proofs { says_the_same(@theory.rules[at], source) }
+  claim every lemma, each in @claims {
+    @theory.assumptions.has(lemma) == (each.assumed_revision == each.revision)
+  }
 
-// `claims` has all of the project's, in the order of their ids.
 pub fn Analysis.of(take claims: List<Claim>, take proofs: List<Proof>) -> Analysis {
+  require every lemma, each in claims { each.id == lemma + 1 }
+
+  // No sound proof is left out.
+  claim result.claims == old claims
+  claim result.proofs == (old proofs).filter(source => counts(source, old claims))
+
   present = Revisions { by_claim: claims.map(each => each.revision) }
   proofs.retain(each => each.status(present) is :accepted)
   assumptions = lemmas_where(claims, each => each.is_assumed())
@@ -32,6 +61,8 @@ fn rule_of(source: Proof) -> Rule {
 }
 
 fn lemmas_where(claims: [Claim], is_wanted: fn(Claim) -> Bool) -> List<Size> {
+  claim result == range_list(0, claims.size).filter(lemma => is_wanted(claims[lemma]))
+
   var lemmas = List<Size>()
   for lemma, each in claims {
     if is_wanted(each) { lemmas.push(lemma) }
@@ -49,6 +80,9 @@ pub type ClaimStatus = open | established
 pub ClaimStatus is Json
 
 pub fn Analysis.status(self, id: Int) -> ClaimStatus {
+  claim (result is :established) == logic.follows(id - 1, @theory.rules, @theory.assumptions)
+
+  proof logic.solution_is_exact(@closure, @theory, @theory.assumptions)
   if @closure.is_established[lemma_of(id)] { :established } else { :open }
 }
 
@@ -147,6 +181,12 @@ pub data Ranked is Json { id: Int, title: Text, unlocks: Int }
 
 // Every open claim, with how many goals it would finish. Ties are in the order of their ids.
 pub fn Analysis.ranking(self) -> List<Ranked> {
+  claim every ranked in result {
+    1 <= ranked.id <= @claims.size
+      and ranked.unlocks == range_list(0, @claims.size)
+        .count(goal => @claims[goal].is_goal and logic.finishes(ranked.id - 1, goal, @theory))
+  }
+
   @closure.ranking(@theory, @goals()).map(unlock => {
     Ranked { id: id_of(unlock.lemma), title: @claims[unlock.lemma].title, unlocks: unlock.count }
   })

@@ -328,7 +328,7 @@ pub fn Closure.dependencies(self, theory: Theory) -> Graph {
 // ## Unlocks
 
 // The goal is open, and follows once a proof of the lemma that needs nothing else is accepted.
-pub spec fn finishes(lemma: Size, goal: Size, theory: Theory) -> Bool {
+pub spec fn finishes(lemma: Size, goal: Int, theory: Theory) -> Bool {
   not follows(goal, theory.rules, theory.assumptions)
     and follows(goal, theory.rules + [Rule { conclusion: lemma, premises: [] }], theory.assumptions)
 }

@@ -42,6 +42,13 @@ pub fn Revisions.of_cited(self, cited: Citation) -> Int {
 pub fn Revisions.has(self, cited: Citation) -> Bool { @of(cited.id) == cited.revision }
 
 pub fn Proof.status(self, present: Revisions) -> ProofStatus {
+  // Rewording any claim that a live proof names suspends it, and nothing else does.
+  claim (result is :suspended)
+    == (@decision is :proposed | :accepted and any cited in [@proves] + @uses {
+      not (1 <= cited.id <= present.by_claim.size
+        and present.by_claim[cited.id - 1] == cited.revision)
+    })
+
   is_current = present.has(@proves) and @uses.all(used => present.has(used))
   match @decision {
     :proposed => if is_current { :proposed } else { :suspended }

@@ -86,7 +86,7 @@ proof fn derivation_stays_inside(
   }
 }
 
-proof fn solution_is_exact(closure: Closure, theory: Theory, granted: [Size]) {
+pub proof fn solution_is_exact(closure: Closure, theory: Theory, granted: [Size]) {
   require closure.solves(theory, granted)
   claim every lemma in 0..theory.size {
     closure.is_established[lemma] == follows(lemma, theory.rules, granted)
