@@ -72,10 +72,7 @@ pub fn Theory.new(size: Size, take rules: List<Rule>, take assumptions: List<Siz
 
   var users = List.filled(size, List<Size>())
   for index, rule in rules {
-    invariant users.size == size and lists_users(users, rules[..index])
-
     for at, premise in rule.premises {
-      invariant users.size == size
       invariant every lemma in 0..size {
         every user in users[lemma] { user <= index }
       }
@@ -127,21 +124,12 @@ pub fn Theory.closure(self) -> Closure {
 
   var outright = List<Step>()
   for index, rule in @rules {
-    invariant every step in outright {
-      step.lemma < @size and is_justified(step, [], @rules, @assumptions)
-    }
-
-    invariant every each in @rules[..index] {
-      if each.premises.is_empty() { shows(outright, each.conclusion) }
-    }
-
     if rule.premises.is_empty() { outright.push(Step { lemma: rule.conclusion, rule: index }) }
   }
 
   closure.settle(self, outright, proof_only(@assumptions))
   ordered = @deepest_first(@assumptions)
   for at, lemma in ordered {
-    invariant closure.is_sound(self, @assumptions) and closure.is_settled(self, [])
     invariant every done in ordered[..at] { has(closure.is_established, done) }
 
     closure.settle(self, [Step { lemma, rule: none }], proof_only(@assumptions))
@@ -196,16 +184,11 @@ fn Closure.settle(
 
   var next = 0
   while next < ready.size {
-    invariant 0 <= next <= ready.size and (old ready).is_prefix_of(ready)
-    invariant @is_sound(theory, granted) and @is_settled(theory, ready)
     invariant every each in ready {
       each.lemma < theory.size and is_justified(each, @steps, theory.rules, granted)
     }
 
     invariant every at in 0..next { @is_established[ready[at].lemma] }
-    invariant every lemma in 0..theory.size {
-      if (old @is_established)[lemma] { @is_established[lemma] }
-    }
 
     step = ready[next]
     next += 1
@@ -238,24 +221,12 @@ fn Closure.take_step(
 
   @is_established[step.lemma] = true
   @steps.push(step)
-  proof derivation_grows(old @steps, step, theory.rules, granted)
-  prove every rule in theory.rules {
-    lacking(rule.premises, old @is_established)
-      == lacking(rule.premises, @is_established) + rule.premises.count_of(step.lemma)
-  } by {
-    lacking_falls(rule.premises, old @is_established, step.lemma)
-  }
 
   users = theory.users[step.lemma]
   for at, user in users {
     invariant @missing.size == theory.rules.size and (old ready).is_prefix_of(ready)
     invariant every index, rule in theory.rules {
       @missing[index] == lacking(rule.premises, @is_established) + users[at..].count_of(index)
-    }
-
-    invariant @is_settled(theory, ready)
-    invariant every each in ready {
-      each.lemma < theory.size and is_justified(each, @steps, theory.rules, granted)
     }
 
     @missing[user] -= 1
@@ -290,16 +261,12 @@ pub fn Closure.tree(self, theory: Theory, lemma: Size) -> List<Step>? {
       spec marked = is_needed
       premises = theory.rules[rule].premises
       for done, premise in premises {
-        invariant is_needed.size == theory.size
         invariant every other in 0..theory.size {
           is_needed[other] == (marked[other] or premises[..done].has(other))
         }
 
         is_needed[premise] = true
       }
-
-      prove is_justified(step, @steps[..at], theory.rules, theory.assumptions)
-      prove every later in at..@steps.size { not premises.has(@steps[later].lemma) }
     }
   }
 
@@ -340,13 +307,11 @@ pub fn Closure.unlocked_by(self, theory: Theory, goals: [Size], lemma: Size) -> 
   claim result == goals.filter(goal => finishes(lemma, goal, theory))
 
   spec granted = theory.assumptions + [lemma]
-  proof derivation_allows_more(@steps, theory.rules, theory.assumptions, granted)
   var trial = copy self
   trial.settle(theory, [Step { lemma, rule: none }], proof_only(granted))
 
   proof solution_is_exact(self, theory, theory.assumptions)
   proof solution_is_exact(trial, theory, granted)
-  proof proving_is_like_assuming(lemma, theory.rules, theory.assumptions)
   prove every goal in goals {
     finishes(lemma, goal, theory) == (trial.is_established[goal] and not @is_established[goal])
   }

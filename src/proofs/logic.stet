@@ -56,17 +56,6 @@ pub spec fn Closure.solves(self, theory: Theory, granted: [Size]) -> Bool {
     and every lemma in granted { has(@is_established, lemma) }
 }
 
-proof fn lacking_falls(premises: [Size], set: [Bool], lemma: Size) {
-  require lemma < set.size and not set[lemma]
-  claim lacking(premises, set)
-    == lacking(premises, set.with_item_at(lemma, true)) + premises.count_of(lemma)
-}
-
-proof fn derivation_grows(steps: [Step], step: Step, rules: [Rule], granted: [Size]) {
-  require is_derivation(steps, rules, granted), is_justified(step, steps, rules, granted)
-  claim is_derivation(steps + [step], rules, granted)
-}
-
 proof fn derivation_stays_inside(
   steps: [Step],
   rules: [Rule],
@@ -81,8 +70,6 @@ proof fn derivation_stays_inside(
 
   if count > 0 {
     derivation_stays_inside(steps, rules, granted, set, count - 1)
-    prove is_justified(steps[count - 1], steps[..count - 1], rules, granted)
-    prove has(set, steps[count - 1].lemma)
   }
 }
 
@@ -92,6 +79,7 @@ pub proof fn solution_is_exact(closure: Closure, theory: Theory, granted: [Size]
     closure.is_established[lemma] == follows(lemma, theory.rules, granted)
   }
 
+  // What's established is a closed set, and its steps put it inside every other. So it's the least.
   prove is_closed(closure.is_established, theory.rules, granted)
   prove every set: List<Bool> {
     if is_closed(set, theory.rules, granted) {
@@ -99,23 +87,6 @@ pub proof fn solution_is_exact(closure: Closure, theory: Theory, granted: [Size]
     }
   } by {
     derivation_stays_inside(closure.steps, theory.rules, granted, set, closure.steps.size)
-  }
-}
-
-proof fn derivation_allows_more(steps: [Step], rules: [Rule], granted: [Size], more: [Size]) {
-  require is_derivation(steps, rules, granted), every lemma in granted { more.has(lemma) }
-  claim is_derivation(steps, rules, more)
-}
-
-proof fn proving_is_like_assuming(lemma: Size, rules: [Rule], assumptions: [Size]) {
-  spec with_proof = rules + [Rule { conclusion: lemma, premises: [] }]
-  claim every goal: Size {
-    follows(goal, with_proof, assumptions) == follows(goal, rules, assumptions + [lemma])
-  }
-
-  prove with_proof[rules.size].conclusion == lemma
-  prove every set: List<Bool> {
-    is_closed(set, with_proof, assumptions) == is_closed(set, rules, assumptions + [lemma])
   }
 }
 
@@ -131,11 +102,7 @@ proof fn derivation_avoids(
     0 <= count <= steps.size
   claim every at in 0..count { not circle.has(steps[at].lemma) }
 
-  if count > 0 {
-    derivation_avoids(steps, rules, granted, circle, count - 1)
-    prove is_justified(steps[count - 1], steps[..count - 1], rules, granted)
-    prove not circle.has(steps[count - 1].lemma)
-  }
+  if count > 0 { derivation_avoids(steps, rules, granted, circle, count - 1) }
 }
 
 // If the step's lemma is kept, so are its premises.
@@ -158,15 +125,9 @@ proof fn part_is_derivation(steps: [Step], rules: [Rule], granted: [Size], kept:
 
   if steps.last() is some(last) {
     earlier = steps[..steps.size - 1]
-    prove is_derivation(earlier, rules, granted)
     part_is_derivation(earlier, rules, granted, kept)
     shorter = earlier.filter(step => kept[step.lemma])
     prove steps.filter(step => kept[step.lemma])
       == if kept[last.lemma] { shorter + [last] } else { shorter }
-    if kept[last.lemma] {
-      prove is_justified(last, earlier, rules, granted)
-      prove is_justified(last, shorter, rules, granted)
-      derivation_grows(shorter, last, rules, granted)
-    }
   }
 }
