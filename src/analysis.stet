@@ -95,9 +95,34 @@ pub TreeStep is Json { writes_null = true }
 // Each step comes after those that it uses.
 pub data Tree is Json { assumes: List<Int>, steps: List<TreeStep> }
 
+// The step is a claim whose present wording is assumed, or a proof that counts, with all it uses.
+spec fn Analysis.backs(self, step: TreeStep) -> Bool {
+  number = step.proof
+    else return 1 <= step.id <= @claims.size
+      and @claims[step.id - 1].assumed_revision == @claims[step.id - 1].revision
+
+  any source in @proofs {
+    source.id == number
+      and source.proves.id == step.id
+      and step.uses == source.uses.map(used => used.id)
+  }
+}
+
 // Returns none if the claim is open.
 pub fn Analysis.tree(self, id: Int) -> Tree? {
   require 1 <= id <= @claims.size
+  claim (result is none) == not @closure.is_established[id - 1]
+  claim if result is some(tree) {
+    any step in tree.steps { step.id == id }
+  }
+
+  claim if result is some(tree) {
+    every at, step in tree.steps {
+      @backs(step) and every used in step.uses {
+        any earlier in 0..at { tree.steps[earlier].id == used }
+      }
+    }
+  }
 
   steps = try @closure.tree(@theory, lemma_of(id))
   Tree {
@@ -109,7 +134,7 @@ pub fn Analysis.tree(self, id: Int) -> Tree? {
 fn Analysis.tree_step(self, step: Step) -> TreeStep {
   shown = @claims[step.lemma]
   assumed = TreeStep {
-    id: shown.id,
+    id: id_of(step.lemma),
     title: shown.title,
     revision: shown.revision,
     proof: none,
@@ -186,6 +211,13 @@ pub fn Analysis.ranking(self) -> List<Ranked> {
       and ranked.unlocks == range_list(0, @claims.size)
         .count(goal => @claims[goal].is_goal and logic.finishes(ranked.id - 1, goal, @theory))
   }
+
+  claim every lemma in 0..@claims.size {
+    result.count(ranked => ranked.id == lemma + 1)
+      == if @closure.is_established[lemma] { 0 } else { 1 }
+  }
+
+  claim every at in 1..result.size { result[at - 1].unlocks >= result[at].unlocks }
 
   @closure.ranking(@theory, @goals()).map(unlock => {
     Ranked { id: id_of(unlock.lemma), title: @claims[unlock.lemma].title, unlocks: unlock.count }
