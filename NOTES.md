@@ -9,6 +9,8 @@ SPEC.md is a short brief. These are the choices that its owner is likeliest to w
 - **How does a suspended proof come back?** A reviewer accepts it again, against the new wording.
   Changing the wording back doesn't revive it.
 - **May a reviewer accept their own proof?** No, and nor may a lead. So a project needs two people.
+- **May any member reword any claim?** Yes, even a goal or an assumption. That can only reopen
+  things, and every wording is kept with its author.
 - **Does an open goal count toward its own unlock count?** Yes, since proving it finishes it.
 
 ## Rules that must always hold
@@ -22,3 +24,19 @@ SPEC.md is a short brief. These are the choices that its owner is likeliest to w
 5. Only a reviewer or a lead accepts a proof, and never their own. Only a lead declares assumptions
    and goals.
 6. Nobody outside a project sees or changes any of it.
+
+## Other rules
+- A project always has a lead. A change that would leave it none gets 409.
+- A lead may add any account to a project, without asking its owner.
+- What a member proposed or accepted still counts after they're removed or demoted.
+- The admin sees no project that they aren't in, but can issue a token for any account.
+- Claims are never deleted. Changing a title, or sending the same statement again, suspends nothing.
+- A proof's argument and the claims that it names never change. It may use its own conclusion, which
+  never helps, but may not list a claim twice.
+- Withdrawing a proof is final, and works on an accepted one too. Rejecting isn't: the latest review
+  decides.
+- A proposed proof is suspended by a rewording too. A rejected or withdrawn one keeps its status.
+- Only accepted proofs count toward what remains and toward unlocks.
+- A claim that can be proved with no assumptions gets a tree with none. An assumption that's been
+  proved from the others isn't listed as assumed, though it may be where accepted proofs form a
+  cycle through it. Apart from that, a tree needn't be the smallest, or assume the least.

@@ -1,3 +1,106 @@
 # What Remains to Prove
 
-An HTTP service on Postgres that tracks competing proofs of interdependent lemmas. See SPEC.md.
+An HTTP service on Postgres that tracks competing proofs of interdependent lemmas. It works out what
+is established, gives a supporting tree for each result, shows what each goal still assumes, and
+ranks the open lemmas by how many goals each would finish. NOTES.md has its rules and open questions.
+
+## Running it
+
+Build it with `stet build`. It needs Postgres 14 or later, and creates its own tables.
+
+    export DATABASE_URL=postgres://USER:PASSWORD@localhost/DATABASE
+    export ADMIN_TOKEN=$(openssl rand -hex 16)
+    tmp/main &
+
+It listens on 127.0.0.1:8080, unless you set HOST or PORT. To try it on a development database, leave
+DATABASE_URL unset and run `kit/bin/with-database tmp/main &`.
+
+Here Ann proves a theorem from a lemma, Bo accepts that, and Ann then allows the lemma as an assumption:
+
+```sh
+api() { curl -s -H "Authorization: Bearer $1" -X "$2" "127.0.0.1:8080$3" ${4:+--json "$4"}; echo; }
+first_text() { cut -d'"' -f4; }
+ann=$(api $ADMIN_TOKEN POST /accounts/ann/token | first_text)
+bo=$(api $ADMIN_TOKEN POST /accounts/bo/token | first_text)
+p=/projects/$(api $ann POST /projects '{"title": "Fermat"}' | first_text)
+api $ann PUT $p/members/bo '{"role": "reviewer"}'
+
+api $ann POST $p/claims '{"title": "FLT", "statement": "x^n + y^n = z^n has no positive solution for n > 2"}'
+api $ann POST $p/claims '{"title": "Modularity", "statement": "Semistable elliptic curves over Q are modular"}'
+api $ann PUT $p/goals/1
+api $ann POST $p/proofs '{"proves": {"id": 1, "revision": 1}, "uses": [{"id": 2, "revision": 1}], "argument": "Frey and Ribet"}'
+api $bo GET $p/proofs/1            # its version is 2
+api $bo POST $p/proofs/1/reviews '{"verdict": "accepted", "version": 2}'
+api $ann GET $p/ranking            # either claim would finish one goal
+
+api $ann PUT $p/assumptions/2 '{"revision": 1}'
+api $ann GET $p/claims/1/tree      # established, assuming claim 2
+api $ann PUT $p/claims/2/statement '{"revision": 1, "statement": "All elliptic curves over Q are modular"}'
+api $ann GET $p/goals              # open again, since the proof is suspended
+```
+
+## The API
+
+| Route | Who | What it does |
+|-|-|-|
+| `POST /accounts/:name/token` | admin | Adds the account if it's new, and replaces its token |
+| `POST /projects` `{title}` | any account | Starts a project, with the caller as its lead |
+| `GET /projects` | any account | The caller's projects |
+| `GET /healthz` | anyone | Whether the server is ready |
+
+The rest are under `/projects/:project`, where anyone but a member gets 404. A member is a
+`researcher`, a `reviewer` or a `lead`, and each role may do all that the ones before it may.
+
+| Route | Who | What it does |
+|-|-|-|
+| `GET /members` | researcher | |
+| `PUT /members/:name` `{role}`, `DELETE` | lead | |
+| `POST /claims` `{title, statement}` | researcher | Adds a lemma or a theorem, at revision 1 |
+| `GET /claims`, `/claims/:id` | researcher | With a `status` of `open` or `established` |
+| `PUT /claims/:id/title` `{title}` | researcher | |
+| `PUT /claims/:id/statement` `{revision, statement}` | researcher | Rewords it, which suspends every proof that proves or uses it, and ends its assumption |
+| `GET /claims/:id/wordings` | researcher | Its history |
+| `PUT /assumptions/:id` `{revision}`, `DELETE` | lead | Allows the claim as an assumption, or stops |
+| `PUT /goals/:id`, `DELETE` | lead | Makes the claim a goal, or stops |
+| `POST /proofs` `{proves, uses, argument}` | researcher | `proves`, and each of `uses`, is an `{id, revision}` |
+| `GET /proofs?proves=&uses=`, `/proofs/:id` | researcher | With a `status` of `proposed`, `accepted`, `suspended`, `rejected` or `withdrawn` |
+| `DELETE /proofs/:id` | its author, or lead | Withdraws it |
+| `POST /proofs/:id/reviews` `{verdict, version, comment?}` | reviewer, but not its author | `accepted` or `rejected`, for its claims as they're now worded. Accepting revives a suspended proof |
+| `GET /proofs/:id/reviews` | researcher | |
+| `GET /claims/:id/tree` | researcher | What it `assumes`, and its `steps`, or 409 if it's open. Each step comes after those it `uses`, and a shared lemma appears once |
+| `GET /claims/:id/remaining` | researcher | The assumptions and open claims beneath it, with what each competing proof is `missing` |
+| `GET /goals` | researcher | For each goal, the ids of those assumptions and open claims |
+| `GET /ranking?limit=` | researcher | Every open claim, by how many goals it `unlocks` alone, and then by id |
+| `GET /claims/:id/unlocks` | researcher | Which goals those are |
+
+- A `revision` or a `version` is the one that you read. If it has changed since, you get 409.
+- Lists other than the ranking come in pages of up to 100. Pass a page's `next` as `?after=`.
+- An error is `{"error", "code"?}`. To retry a write in a project safely, send an `Idempotency-Key`.
+- A project can have 10,000 claims, and 25,000 proofs that aren't withdrawn, with 100,000 uses
+  between them. A title can have 200 characters, a statement or a comment 20,000, and an argument
+  50,000. At those quotas a read took about 0.3 s, and a ranking 13 s where every lemma unlocks all
+  the others.
+
+## What's proved, and what's tested
+
+**Proved,** for any claims and proofs that are read from the database, and any call that returns
+(src/logic.stet, src/analysis.stet and src/standing.stet):
+- A claim is established exactly when it follows from the assumptions by the proofs that count.
+  Claims that support only each other never are.
+- A proof counts exactly when it's accepted, and every claim that it proves or uses is still at the
+  revision that it records. A proposed or accepted proof is otherwise suspended. An assumption
+  counts only for the revision that was allowed.
+- Every established claim has a tree, and no open one does. The tree has the claim, and each step is
+  an assumption that counts, or a proof that counts whose every use is an earlier step.
+- The ranking has each open claim once, highest count first. Each count is exactly the number of
+  open goals that would follow if a proof of that claim, needing nothing else, were accepted.
+
+**Checked by the database on every write:** an accepted proof's latest review is an acceptance by
+someone other than its author, a wording is never edited, a revision never falls, and a project has
+a lead.
+
+**Only tested:** saving and loading rows, which includes recording revisions; roles, and keeping
+projects apart; races and retries; the lists of what's assumed and what remains; the ids from
+`/unlocks`; the order of ties; and that a tree has no spare steps. src/model.tests runs generated
+histories on the server and on a plain model, and accepts each ranked lemma to see that its count
+comes true. test/largest.py runs the built server at its quotas, and needs `psql`.

@@ -10,13 +10,13 @@ import server/db { Db }
 import server/http
 import ./access
 import ./accounts
-import ./database
-import ./reports
-import ./declarations
-import ./reviews
-import ./proofs
 import ./claims
+import ./database
+import ./declarations
 import ./projects
+import ./proofs
+import ./reports
+import ./reviews
 
 fn add_routes(edit router: http.Router<Text>) {
   accounts.add_routes(edit router)
@@ -50,8 +50,7 @@ fn main() {
   opened.migrate<database.Migrations>()
 
   // Up to four cores serve requests. They share what's created above, and the database's
-  // connections. Each has its own copy of anything that's created inside this call
-  // (`stet doc SERVICE.cores`).
+  // connections. Each has its own copy of anything that's created inside this call.
   cores.each(config.core_count(port), _ => {
     with Db = opened {
       http.serve(
