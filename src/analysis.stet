@@ -72,8 +72,8 @@ fn lemmas_where(claims: [Claim], is_wanted: fn(Claim) -> Bool) -> List<Size> {
 }
 
 pub fn Analysis.find(self, id: Int) -> read Claim? {
-  if id < 1 { return none }
-  @claims.get(lemma_of(id))
+  if not 1 <= id <= @claims.size { return none }
+  @claims[lemma_of(id)]
 }
 
 pub type ClaimStatus = open | established

@@ -79,3 +79,17 @@ test "a lemma's count is the goals that it finishes alone" {
     expect team.get("/claims/{key}/unlocks").json_at("goals") == "[]"
   })
 }
+
+test "an id that's far out of range gets 404" {
+  with_server(() => {
+    team = new_team()
+    _ = team.propose(team.add_claim("a"), [])
+    for id in [Int.min_value(), Int.max_value()] {
+      for report in ["", "/tree", "/remaining", "/unlocks", "/wordings"] {
+        expect team.get("/claims/{id}{report}").status() == 404
+      }
+
+      expect team.get("/proofs/{id}").status() == 404
+    }
+  })
+}
