@@ -1,6 +1,8 @@
 import keys
 import tasks
+import server/db
 import server/scenarios
+import server/test_db
 import ./helpers { new_team, with_server }
 
 with scenarios
@@ -52,5 +54,17 @@ test "a statement can't be blank, too long, or text that Postgres can't hold" {
     }
 
     expect team.reword_from(id, 1, "∀".repeat(20_000)).status() == 200
+  })
+}
+
+test "the database refuses to edit a wording, or to go back to an old one" {
+  with_server(() => {
+    team = new_team()
+    team.reword(team.add_claim("a"))
+    with db.Pool = db.new_pool(), db.Db = test_db.of_scene() {
+      expect db.execute("update wording set statement = 'false'") fails _
+      expect db.execute("update claim set revision = 1") fails _
+      expect db.execute("update claim set title = 'b'") == 1
+    }
   })
 }
