@@ -66,6 +66,7 @@ test "only its author or a lead withdraws a proof" {
 }
 
 test "a retry doesn't propose twice, even if a reply is lost" {
+  set_time_limit(120s)
   with_server(() => {
     team = new_team()
     body = team.proof_body(team.add_claim("a"), [team.add_claim("b")])

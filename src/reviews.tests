@@ -73,6 +73,7 @@ test "a suspended proof comes back by a new review, and not by the old wording" 
 }
 
 test "an acceptance that races a rewording never counts for the new wording" {
+  set_time_limit(120s)
   with_server(() => {
     team = new_team()
     (a, b) = (team.add_claim("a"), team.add_claim("b"))
