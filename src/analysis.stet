@@ -22,6 +22,13 @@ spec fn says_the_same(rule: Rule, source: Proof) -> Bool {
     and every at, used in source.uses { rule.premises[at] == used.id - 1 }
 }
 
+// The ids are in order, and none is there twice.
+spec fn is_rising(ids: [Int]) -> Bool {
+  every at in 0..ids.size {
+    every earlier in 0..at { ids[earlier] < ids[at] }
+  }
+}
+
 // A claim's id is one more than its lemma, which is its index in `claims`. `proofs` has those that
 // count, and each is the rule at the same index.
 pub type Analysis { claims: List<Claim>, proofs: List<Proof>, theory: Theory, closure: Closure }
@@ -218,6 +225,9 @@ pub fn Analysis.ranking(self) -> List<Ranked> {
   }
 
   claim every at in 1..result.size { result[at - 1].unlocks >= result[at].unlocks }
+  claim every at in 1..result.size {
+    if result[at - 1].unlocks == result[at].unlocks { result[at - 1].id < result[at].id }
+  }
 
   @closure.ranking(@theory, @goals()).map(unlock => {
     Ranked { id: id_of(unlock.lemma), title: @claims[unlock.lemma].title, unlocks: unlock.count }
@@ -227,6 +237,14 @@ pub fn Analysis.ranking(self) -> List<Ranked> {
 // The ids of the goals that proving this claim would finish.
 pub fn Analysis.unlocked_by(self, id: Int) -> List<Int> {
   require 1 <= id <= @claims.size
+  claim is_rising(result) and every goal in result { 1 <= goal <= @claims.size }
+  claim every goal, each in @claims {
+    result.has(goal + 1) == (each.is_goal and logic.finishes(id - 1, goal, @theory))
+  }
+
+  // There are as many as the ranking says.
+  claim result.size == range_list(0, @claims.size)
+    .count(goal => @claims[goal].is_goal and logic.finishes(id - 1, goal, @theory))
 
   @closure.unlocked_by(@theory, @goals(), lemma_of(id)).map(id_of)
 }

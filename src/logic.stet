@@ -335,6 +335,9 @@ pub fn Closure.ranking(self, theory: Theory, goals: [Size]) -> List<Unlock> {
   }
 
   claim every at in 1..result.size { result[at - 1].count >= result[at].count }
+  claim every at in 1..result.size {
+    if result[at - 1].count == result[at].count { result[at - 1].lemma < result[at].lemma }
+  }
 
   var unlocks = List<Unlock>()
   for lemma, is_established in @is_established {
@@ -346,6 +349,10 @@ pub fn Closure.ranking(self, theory: Theory, goals: [Size]) -> List<Unlock> {
     invariant every other in 0..theory.size {
       unlocks.count(unlock => unlock.lemma == other)
         == if other >= lemma or @is_established[other] { 0 } else { 1 }
+    }
+
+    invariant every at in 0..unlocks.size {
+      every earlier in 0..at { unlocks[earlier].lemma < unlocks[at].lemma }
     }
 
     if is_established { continue }
