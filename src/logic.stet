@@ -2,6 +2,7 @@
 // a lemma is a number below the theory's size, and a rule is a proof that counts.
 
 import graph { Graph }
+import ./search { has }
 
 part proofs/logic
 
@@ -11,8 +12,6 @@ pub data Rule { conclusion: Size, premises: List<Size> }
 pub data Step { lemma: Size, rule: Size? }
 
 // ## What it means to be established
-
-pub spec fn has(set: [Bool], lemma: Int) -> Bool { 0 <= lemma < set.size and set[lemma] }
 
 // The set has every assumption, and no rule leads out of it.
 pub spec fn is_closed(set: [Bool], rules: [Rule], assumptions: [Size]) -> Bool {
@@ -51,6 +50,34 @@ pub spec fn is_circular(circle: [Size], rules: [Rule], assumptions: [Size]) -> B
       any premise in rule.premises { circle.has(premise) }
     }
   }
+}
+
+// The set has the premises of every rule for a lemma that's in it.
+pub spec fn has_premises(set: [Bool], rules: [Rule]) -> Bool {
+  every rule in rules {
+    if has(set, rule.conclusion) {
+      every premise in rule.premises { has(set, premise) }
+    }
+  }
+}
+
+// The two are the same, or a chain of rules leads from `top` down to the lemma.
+pub spec fn rests_on(top: Int, lemma: Int, rules: [Rule]) -> Bool {
+  every set: List<Bool> {
+    if has_premises(set, rules) and has(set, top) { has(set, lemma) }
+  }
+}
+
+pub spec fn is_on_cycle(lemma: Int, theory: Theory) -> Bool {
+  any other in 0..theory.size {
+    other != lemma and rests_on(lemma, other, theory.rules) and rests_on(other, lemma, theory.rules)
+  }
+}
+
+// It's been proved from the other assumptions, and no cycle goes through it.
+pub spec fn is_discharged(lemma: Int, theory: Theory) -> Bool {
+  follows(lemma, theory.rules, theory.assumptions.filter(other => other != lemma))
+    and not is_on_cycle(lemma, theory)
 }
 
 // ## Working it out
@@ -102,8 +129,15 @@ pub type Closure {
   missing: List<Size>,  // For each rule, how many of its premises aren't established.
 }
 
+// No step assumes a lemma that's been discharged.
+pub spec fn Closure.spares_discharged(self, theory: Theory) -> Bool {
+  every step in @steps {
+    step.rule is not none or not is_discharged(step.lemma, theory)
+  }
+}
+
 pub fn Theory.closure(self) -> Closure {
-  claim result.solves(self, @assumptions)
+  claim result.solves(self, @assumptions) and result.spares_discharged(self)
   claim result.is_established.size == @size
   claim every lemma in 0..@size {
     result.is_established[lemma] == follows(lemma, @rules, @assumptions)
@@ -131,7 +165,9 @@ pub fn Theory.closure(self) -> Closure {
   ordered = @deepest_first(@assumptions)
   for at, lemma in ordered {
     invariant every done in ordered[..at] { has(closure.is_established, done) }
+    invariant closure.spares_discharged(self)
 
+    proof discharged_is_established(self, closure.is_established, lemma)
     closure.settle(self, [Step { lemma, rule: none }], proof_only(@assumptions))
   }
 
@@ -150,18 +186,43 @@ pub fn Theory.closure(self) -> Closure {
 // Puts each lemma after those that its rules rest on, as far as cycles allow. Granted in this
 // order, an assumption that has since been proved from the others gets a rule, and isn't relied on.
 fn Theory.deepest_first(self, lemmas: [Size]) -> List<Size> {
+  proved require every lemma in lemmas { lemma < @size }
   claim is_permutation(result, lemmas)
-
-  var premises = List.filled(@size, List<Int>())
-  for rule in @rules {
-    for premise in rule.premises { premises[rule.conclusion].push(premise) }
+  claim every at, lemma in result {
+    is_on_cycle(lemma, self)
+      or every later in result[at..] { later == lemma or not rests_on(lemma, later, @rules) }
   }
 
-  var depth_order = List.filled(@size, 0)
+  places = search.postorder(@premises(), lemmas)
+  lemmas.sorted_by(lemma => places[lemma] else panic("the search places each start"))
+}
 
-  // allow(slow-guard): it's one pass over the lemmas, once for each closure.
-  for at, lemma in Graph.of_lists(premises).postorder(lemmas) { depth_order[lemma] = at }
-  lemmas.sorted_by(lemma => depth_order[lemma])
+// Returns a graph from each lemma to the premises of all of its rules.
+fn Theory.premises(self) -> List<List<Size>> {
+  claim result.size == @size and search.is_graph(result)
+  claim every lemma in 0..@size {
+    every premise: Size {
+      result[lemma].has(premise)
+        == any rule in @rules { rule.conclusion == lemma and rule.premises.has(premise) }
+    }
+  }
+
+  claim every set: List<Bool> { search.is_sealed(set, result) == has_premises(set, @rules) }
+
+  var premises = List.filled(@size, List<Size>())
+  for at, rule in @rules {
+    invariant premises.size == @size
+    invariant every lemma in 0..@size {
+      every premise: Size {
+        premises[lemma].has(premise)
+          == any done in @rules[..at] { done.conclusion == lemma and done.premises.has(premise) }
+      }
+    }
+
+    premises[rule.conclusion].extend(rule.premises)
+  }
+
+  premises
 }
 
 // Takes the steps that are ready, and each that they make ready, in time linear in the theory.
@@ -182,6 +243,12 @@ fn Closure.settle(
     if (old @is_established)[lemma] { @is_established[lemma] }
   }
 
+  // It only assumes a lemma that it was given, and that was open.
+  claim (old @steps).is_prefix_of(@steps)
+  claim every step in @steps[(old @steps).size..] {
+    step.rule is not none or ((old ready).has(step) and not has(old @is_established, step.lemma))
+  }
+
   var next = 0
   while next < ready.size {
     invariant every each in ready {
@@ -189,6 +256,11 @@ fn Closure.settle(
     }
 
     invariant every at in 0..next { @is_established[ready[at].lemma] }
+    invariant every each in ready { each.rule is not none or (old ready).has(each) }
+    invariant (old @steps).is_prefix_of(@steps)
+    invariant every each in @steps[(old @steps).size..] {
+      each.rule is not none or ((old ready).has(each) and not has(old @is_established, each.lemma))
+    }
 
     step = ready[next]
     next += 1
@@ -217,7 +289,9 @@ fn Closure.take_step(
   }
 
   claim @is_established == (old @is_established).with_item_at(step.lemma, true)
+  claim @steps == old @steps + [step]
   claim (old ready).is_prefix_of(ready)
+  claim every each in ready[(old ready).size..] { each.rule is not none }
 
   @is_established[step.lemma] = true
   @steps.push(step)

@@ -105,6 +105,30 @@ proof fn derivation_avoids(
   if count > 0 { derivation_avoids(steps, rules, granted, circle, count - 1) }
 }
 
+// A discharged lemma follows from just the assumptions that it rests on.
+proof fn discharged_is_established(theory: Theory, established: [Bool], lemma: Size) {
+  require established.size == theory.size, lemma < theory.size
+  require is_closed(established, theory.rules, [])
+  require is_on_cycle(lemma, theory) or every other in theory.assumptions {
+    other == lemma or established[other] or not rests_on(lemma, other, theory.rules)
+  }
+
+  claim if is_discharged(lemma, theory) { established[lemma] }
+
+  if is_discharged(lemma, theory) {
+    padded = range_list(0, theory.size)
+      .map(other => established[other] or not rests_on(lemma, other, theory.rules))
+    prove every rule in theory.rules {
+      every premise in rule.premises {
+        if rests_on(lemma, rule.conclusion, theory.rules) { rests_on(lemma, premise, theory.rules) }
+      }
+    }
+
+    prove is_closed(padded, theory.rules, theory.assumptions.filter(other => other != lemma))
+    prove has(padded, lemma)
+  }
+}
+
 // If the step's lemma is kept, so are its premises.
 spec fn keeps_premises(kept: [Bool], step: Step, rules: [Rule]) -> Bool {
   index = step.rule else return true
