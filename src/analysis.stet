@@ -33,6 +33,7 @@ spec fn is_rising(ids: [Int]) -> Bool {
 // count, and each is the rule at the same index.
 pub type Analysis { claims: List<Claim>, proofs: List<Proof>, theory: Theory, closure: Closure }
   claim @theory.size == @claims.size and @closure.solves(@theory, @theory.assumptions)
+  claim @closure.spares_discharged(@theory) and @closure.prefers_outright(@theory)
   // Nothing is relied on for a wording that nobody approved.
   claim every source in @proofs { counts(source, @claims) }
   claim @theory.rules.size == @proofs.size
@@ -93,6 +94,37 @@ pub fn Analysis.status(self, id: Int) -> ClaimStatus {
   if @closure.is_established[lemma_of(id)] { :established } else { :open }
 }
 
+// ## What a claim assumes
+
+// `listed` has exactly the assumptions beneath the claim, in order.
+spec fn Analysis.lists_assumed(self, id: Int, listed: [Int]) -> Bool {
+  is_rising(listed)
+    and (every each in listed { 1 <= each <= @claims.size })
+    and every lemma in 0..@claims.size {
+      listed.has(lemma + 1) == @closure.assumes(@theory, id - 1, lemma)
+    }
+}
+
+// What that means to a reader of a tree, of /remaining or of /goals.
+pub proof fn Analysis.assumes_fairly(self, id: Int, listed: [Int]) {
+  require 1 <= id <= @claims.size, @lists_assumed(id, listed)
+
+  // The lead allowed each, as it's now worded.
+  claim every each in listed {
+    @claims[each - 1].assumed_revision == @claims[each - 1].revision
+  }
+
+  // None has been proved from the other assumptions, unless a cycle goes through it.
+  claim every each in listed { not logic.is_discharged(each - 1, @theory) }
+
+  // A claim that can be proved with no assumptions is shown with none.
+  claim if logic.follows(id - 1, @theory.rules, []) { listed.is_empty() }
+
+  logic.outright_assumes_nothing(@closure, @theory, id - 1)
+  prove every each in listed { @closure.assumes(@theory, id - 1, each - 1) }
+  if listed.first() is some(first) { prove @closure.assumes(@theory, id - 1, first - 1) }
+}
+
 // ## Trees
 
 // `proof` is null for an assumption.
@@ -130,6 +162,22 @@ pub fn Analysis.tree(self, id: Int) -> Tree? {
       }
     }
   }
+
+  // It has no step to spare, and `assumes` has just the steps that have no proof.
+  claim if result is some(tree) {
+    every at, step in tree.steps {
+      @closure.is_beneath(@theory, id - 1, step.id - 1)
+        and every earlier in 0..at { tree.steps[earlier].id != step.id }
+    }
+  }
+
+  claim if result is some(tree) {
+    every each: Int {
+      tree.assumes.has(each) == any step in tree.steps { step.id == each and step.proof is none }
+    }
+  }
+
+  claim if result is some(tree) { @lists_assumed(id, tree.assumes) }
 
   steps = try @closure.tree(@theory, lemma_of(id))
   Tree {

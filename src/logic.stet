@@ -136,8 +136,21 @@ pub spec fn Closure.spares_discharged(self, theory: Theory) -> Bool {
   }
 }
 
+// A lemma that needs no assumptions has a rule, whose premises need none either.
+pub spec fn Closure.prefers_outright(self, theory: Theory) -> Bool {
+  every step in @steps {
+    if follows(step.lemma, theory.rules, []) { is_outright(step, theory.rules) }
+  }
+}
+
+pub spec fn is_outright(step: Step, rules: [Rule]) -> Bool {
+  index = step.rule else return false
+  index < rules.size and every premise in rules[index].premises { follows(premise, rules, []) }
+}
+
 pub fn Theory.closure(self) -> Closure {
-  claim result.solves(self, @assumptions) and result.spares_discharged(self)
+  claim result.solves(self, @assumptions)
+  claim result.spares_discharged(self) and result.prefers_outright(self)
   claim result.is_established.size == @size
   claim every lemma in 0..@size {
     result.is_established[lemma] == follows(lemma, @rules, @assumptions)
@@ -161,17 +174,22 @@ pub fn Theory.closure(self) -> Closure {
     if rule.premises.is_empty() { outright.push(Step { lemma: rule.conclusion, rule: index }) }
   }
 
-  closure.settle(self, outright, proof_only(@assumptions))
+  // What needs no assumptions goes first, so that its tree has none.
+  closure.settle(self, outright, proof_only([]))
+  spec unaided = closure
+  proof solution_is_exact(unaided, self, [])
+
   ordered = @deepest_first(@assumptions)
   for at, lemma in ordered {
     invariant every done in ordered[..at] { has(closure.is_established, done) }
-    invariant closure.spares_discharged(self)
+    invariant closure.spares_discharged(self) and unaided.steps.is_prefix_of(closure.steps)
 
     proof discharged_is_established(self, closure.is_established, lemma)
     closure.settle(self, [Step { lemma, rule: none }], proof_only(@assumptions))
   }
 
   proof solution_is_exact(closure, self, @assumptions)
+  proof unaided_steps_stay(unaided, closure, self)
   prove every circle: List<Size> {
     if is_circular(circle, @rules, @assumptions) {
       every step in closure.steps { not circle.has(step.lemma) }
@@ -312,6 +330,39 @@ fn Closure.take_step(
 
 // ## Trees
 
+// The set has the premises of each established lemma's step, and of every rule for an open lemma.
+pub spec fn Closure.has_needs(self, theory: Theory, set: [Bool]) -> Bool {
+  (every step in @steps { keeps_premises(set, step, theory.rules) })
+    and every rule in theory.rules {
+      if has(set, rule.conclusion) and not has(@is_established, rule.conclusion) {
+        every premise in rule.premises { has(set, premise) }
+      }
+    }
+}
+
+// If the step's lemma is kept, so are its premises.
+pub spec fn keeps_premises(kept: [Bool], step: Step, rules: [Rule]) -> Bool {
+  index = step.rule else return true
+  if has(kept, step.lemma) and index < rules.size {
+    every premise in rules[index].premises { has(kept, premise) }
+  } else {
+    true
+  }
+}
+
+// The two are the same, or a chain of such premises leads from `top` down to the lemma.
+pub spec fn Closure.is_beneath(self, theory: Theory, top: Int, lemma: Int) -> Bool {
+  every set: List<Bool> {
+    if @has_needs(theory, set) and has(set, top) { has(set, lemma) }
+  }
+}
+
+// The lemma is beneath `top`, and is only established by being assumed.
+pub spec fn Closure.assumes(self, theory: Theory, top: Int, lemma: Int) -> Bool {
+  @is_beneath(theory, top, lemma)
+    and any step in @steps { step.lemma == lemma and step.rule is none }
+}
+
 // Returns the steps that establish the lemma, ending with its own, or none if it's open. A lemma
 // that several branches use has one step, since a nested tree could be exponentially large.
 pub fn Closure.tree(self, theory: Theory, lemma: Size) -> List<Step>? {
@@ -319,6 +370,11 @@ pub fn Closure.tree(self, theory: Theory, lemma: Size) -> List<Step>? {
   claim (result is none) == not @is_established[lemma]
   claim if result is some(steps) {
     is_derivation(steps, theory.rules, theory.assumptions) and shows(steps, lemma)
+  }
+
+  // It has no step to spare.
+  claim if result is some(steps) {
+    steps == @steps.filter(step => @is_beneath(theory, lemma, step.lemma))
   }
 
   if not @is_established[lemma] { return none }
@@ -329,6 +385,10 @@ pub fn Closure.tree(self, theory: Theory, lemma: Size) -> List<Step>? {
     invariant is_needed.size == theory.size and is_needed[lemma]
     invariant every later in at..@steps.size {
       keeps_premises(is_needed, @steps[later], theory.rules)
+    }
+
+    invariant every other in 0..theory.size {
+      if is_needed[other] { @is_established[other] and @is_beneath(theory, lemma, other) }
     }
 
     if is_needed[step.lemma] and step.rule is some(rule) {
@@ -342,6 +402,11 @@ pub fn Closure.tree(self, theory: Theory, lemma: Size) -> List<Step>? {
         is_needed[premise] = true
       }
     }
+  }
+
+  prove @has_needs(theory, is_needed)
+  prove every step in @steps {
+    is_needed[step.lemma] == @is_beneath(theory, lemma, step.lemma)
   }
 
   proof part_is_derivation(@steps, theory.rules, theory.assumptions, is_needed)

@@ -129,14 +129,30 @@ proof fn discharged_is_established(theory: Theory, established: [Bool], lemma: S
   }
 }
 
-// If the step's lemma is kept, so are its premises.
-spec fn keeps_premises(kept: [Bool], step: Step, rules: [Rule]) -> Bool {
-  index = step.rule else return true
-  if has(kept, step.lemma) and index < rules.size {
-    every premise in rules[index].premises { has(kept, premise) }
-  } else {
-    true
+proof fn unaided_steps_stay(unaided: Closure, closure: Closure, theory: Theory) {
+  require unaided.solves(theory, []), closure.is_sound(theory, theory.assumptions)
+  require unaided.steps.is_prefix_of(closure.steps)
+  claim closure.prefers_outright(theory)
+
+  solution_is_exact(unaided, theory, [])
+  prove every at, step in closure.steps {
+    if follows(step.lemma, theory.rules, []) { at < unaided.steps.size }
   }
+
+  prove every step in unaided.steps { is_outright(step, theory.rules) }
+}
+
+// All that's beneath a lemma that needs no assumptions needs none either.
+pub proof fn outright_assumes_nothing(closure: Closure, theory: Theory, top: Size) {
+  require closure.solves(theory, theory.assumptions), closure.prefers_outright(theory)
+  require top < theory.size
+  claim if follows(top, theory.rules, []) {
+    every lemma in 0..theory.size { not closure.assumes(theory, top, lemma) }
+  }
+
+  unaided = range_list(0, theory.size).map(lemma => follows(lemma, theory.rules, []))
+  prove is_closed(closure.is_established, theory.rules, [])
+  prove closure.has_needs(theory, unaided)
 }
 
 proof fn part_is_derivation(steps: [Step], rules: [Rule], granted: [Size], kept: [Bool]) {
