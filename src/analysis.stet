@@ -3,6 +3,7 @@
 
 import json { Json }
 import ./logic { Closure, Rule, Step, Theory }
+import ./search
 import ./standing { Citation, Claim, Proof, Revisions }
 
 // A proof counts if it's accepted, and no claim that it proves or uses has been reworded since.
@@ -202,6 +203,52 @@ fn Analysis.tree_step(self, step: Step) -> TreeStep {
 
 // ## What remains
 
+spec fn Analysis.is_open(self, id: Int) -> Bool {
+  not logic.follows(id - 1, @theory.rules, @theory.assumptions)
+}
+
+// `listed` has exactly the open claims beneath the claim, in order.
+spec fn Analysis.lists_open(self, id: Int, listed: [Int]) -> Bool {
+  is_rising(listed)
+    and (every each in listed { 1 <= each <= @claims.size })
+    and every lemma in 0..@claims.size {
+      listed.has(lemma + 1) == (@is_open(lemma + 1) and @closure.is_beneath(@theory, id - 1, lemma))
+    }
+}
+
+// What the two lists mean to their reader. `more` is any lemmas that might be proved next.
+pub proof fn Analysis.hides_nothing(self, id: Int, assumes: [Int], open: [Int], more: [Size]) {
+  require 1 <= id <= @claims.size, @lists_assumed(id, assumes), @lists_open(id, open)
+  require every lemma in more { lemma < @claims.size }
+
+  // An established claim lacks nothing, and an open one is on its own list.
+  claim if @is_open(id) { open.has(id) } else { open.is_empty() }
+
+  // An established claim follows from the listed assumptions alone. If more proofs would establish
+  // an open one, no assumption or open claim that's off the lists has any part in that.
+  claim if logic.follows(id - 1, @theory.rules, @theory.assumptions + more) {
+    logic.follows(
+      id - 1,
+      @theory.rules,
+      @theory.assumptions.filter(lemma => assumes.has(lemma + 1))
+        + more.filter(lemma => open.has(lemma + 1)),
+    )
+  }
+
+  logic.solution_is_exact(@closure, @theory, @theory.assumptions)
+  logic.established_lacks_nothing(@closure, @theory, id - 1)
+  if open.first() is some(first) { prove @closure.is_beneath(@theory, id - 1, first - 1) }
+  if logic.follows(id - 1, @theory.rules, @theory.assumptions + more) {
+    listed = @theory.assumptions.filter(lemma => assumes.has(lemma + 1))
+      + more.filter(lemma => open.has(lemma + 1))
+    prove every set: List<Bool> {
+      if logic.is_closed(set, @theory.rules, listed) { search.has(set, id - 1) }
+    } by {
+      logic.nothing_else_matters(@closure, @theory, id - 1, more, set)
+    }
+  }
+}
+
 // An accepted proof of an open claim, and the claims that it's waiting for.
 pub data Attempt is Json { proof: Int, missing: List<Int> }
 pub data OpenClaim is Json { id: Int, title: Text, attempts: List<Attempt> }
@@ -239,20 +286,63 @@ pub data Summary is Json {
   open: List<Int>,
 }
 
+spec fn Analysis.sums_up(self, id: Int, summary: Summary) -> Bool {
+  summary.id == id
+    and (summary.status is :open) == @is_open(id)
+    and @lists_assumed(id, summary.assumes)
+    and @lists_open(id, summary.open)
+}
+
 pub fn Analysis.summaries(self, ids: [Int]) -> List<Summary> {
+  require every id in ids { 1 <= id <= @claims.size }
+  claim result.size == ids.size and every at, summary in result { @sums_up(ids[at], summary) }
+
   dependencies = @closure.dependencies(@theory)
-  granted = @closure.steps.filter(step => step.rule is none).map(step => step.lemma).sorted()
-  ids.map(id => {
-    // allow(slow-guard): it checks one lemma.
-    is_beneath = dependencies.reached([lemma_of(id)])
-    var open = List<Int>()
-    for lemma, is_established in @closure.is_established {
-      if is_beneath[lemma] and not is_established { open.push(id_of(lemma)) }
+  var is_granted = List.filled(@claims.size, false)
+  for at, step in @closure.steps {
+    invariant is_granted.size == @claims.size and every lemma in 0..@claims.size {
+      is_granted[lemma]
+        == any done in @closure.steps[..at] { done.lemma == lemma and done.rule is none }
     }
 
-    assumes = granted.filter(lemma => is_beneath[lemma]).map(id_of)
-    Summary { id, title: @title(id), status: @status(id), assumes, open }
-  })
+    if step.rule is none { is_granted[step.lemma] = true }
+  }
+
+  var summaries = List<Summary>()
+  for at, id in ids {
+    invariant summaries.size == at
+      and every done, summary in summaries { @sums_up(ids[done], summary) }
+
+    places = search.postorder(dependencies, [lemma_of(id)])
+    prove every lemma in 0..@claims.size {
+      (places[lemma] is not none) == @closure.is_beneath(@theory, id - 1, lemma)
+    }
+
+    summaries.push(Summary {
+      id,
+      title: @title(id),
+      status: @status(id),
+      assumes: @ids_where(lemma => places[lemma] is not none and is_granted[lemma]),
+      open: @ids_where(lemma => places[lemma] is not none and not @closure.is_established[lemma]),
+    })
+  }
+
+  summaries
+}
+
+fn Analysis.ids_where(self, is_wanted: fn(Size) -> Bool) -> List<Int> {
+  claim is_rising(result) and every id in result { 1 <= id <= @claims.size }
+  claim every lemma in 0..@claims.size { result.has(lemma + 1) == is_wanted(lemma) }
+
+  var ids = List<Int>()
+  for lemma in 0..@claims.size {
+    invariant is_rising(ids) and every id in ids { 1 <= id <= lemma }
+    invariant every done in 0..lemma { ids.has(done + 1) == is_wanted(done) }
+
+    if is_wanted(lemma) { ids.push(id_of(lemma)) }
+  }
+
+  ids
 }
 
 // ## Unlocks

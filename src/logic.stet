@@ -1,7 +1,6 @@
 // Works out what follows from some rules and assumptions. It knows nothing of wordings or reviews:
 // a lemma is a number below the theory's size, and a rule is a proof that counts.
 
-import graph { Graph }
 import ./search { has }
 
 part proofs/logic
@@ -415,21 +414,28 @@ pub fn Closure.tree(self, theory: Theory, lemma: Size) -> List<Step>? {
 
 // Returns a graph from each established lemma to the premises in its tree, and from each open one
 // to the premises of all of its rules.
-pub fn Closure.dependencies(self, theory: Theory) -> Graph {
-  var premises = List.filled(theory.size, List<Int>())
-  for step in @steps {
-    for premise in theory.rules[step.rule else continue].premises {
-      premises[step.lemma].push(premise)
+pub fn Closure.dependencies(self, theory: Theory) -> List<List<Size>> {
+  proved require @solves(theory, theory.assumptions)
+  claim result.size == theory.size and search.is_graph(result)
+  claim every set: List<Bool> { search.is_sealed(set, result) == @has_needs(theory, set) }
+
+  var premises = theory.premises()
+  spec of_every_rule = premises
+  for at, step in @steps {
+    invariant premises.size == theory.size
+    invariant every done in @steps[..at] { premises[done.lemma] == theory.uses_of(done) }
+    invariant every lemma in 0..theory.size {
+      @is_established[lemma] or premises[lemma] == of_every_rule[lemma]
     }
+
+    premises[step.lemma] = theory.uses_of(step)
   }
 
-  for rule in theory.rules {
-    if @is_established[rule.conclusion] { continue }
-    for premise in rule.premises { premises[rule.conclusion].push(premise) }
-  }
-
-  Graph.of_lists(premises)
+  proof edges_are_the_needs(self, theory, premises)
+  premises
 }
+
+fn Theory.uses_of(self, step: Step) -> List<Size> { @rules[step.rule else return []].premises }
 
 // ## Unlocks
 

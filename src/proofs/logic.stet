@@ -171,3 +171,103 @@ proof fn part_is_derivation(steps: [Step], rules: [Rule], granted: [Size], kept:
       == if kept[last.lemma] { shorter + [last] } else { shorter }
   }
 }
+
+proof fn edges_are_the_needs(closure: Closure, theory: Theory, edges: [List<Size>]) {
+  require closure.solves(theory, theory.assumptions), edges.size == theory.size
+  require every step in closure.steps { edges[step.lemma] == theory.uses_of(step) }
+  require every lemma in 0..theory.size {
+    closure.is_established[lemma] or every premise: Size {
+      edges[lemma].has(premise)
+        == any rule in theory.rules { rule.conclusion == lemma and rule.premises.has(premise) }
+    }
+  }
+
+  claim search.is_graph(edges)
+  claim every set: List<Bool> {
+    search.is_sealed(set, edges) == closure.has_needs(theory, set)
+  }
+}
+
+// Nothing open is beneath an established lemma.
+pub proof fn established_lacks_nothing(closure: Closure, theory: Theory, top: Size) {
+  require closure.solves(theory, theory.assumptions), top < theory.size
+  claim if closure.is_established[top] {
+    every lemma in 0..theory.size {
+      if closure.is_beneath(theory, top, lemma) { closure.is_established[lemma] }
+    }
+  }
+
+  prove closure.has_needs(theory, closure.is_established)
+}
+
+// If proving some more lemmas would establish `top`, then those beneath it are enough, together
+// with the assumptions beneath it.
+pub proof fn nothing_else_matters(
+  closure: Closure,
+  theory: Theory,
+  top: Size,
+  more: [Size],
+  set: [Bool],
+) {
+  require closure.solves(theory, theory.assumptions), top < theory.size
+  require every lemma in more { lemma < theory.size }
+  require follows(top, theory.rules, theory.assumptions + more), is_closed(set, theory.rules, [])
+  require every lemma in 0..theory.size {
+    if closure.assumes(theory, top, lemma) { has(set, lemma) }
+  }
+
+  require every lemma in more {
+    if closure.is_beneath(theory, top, lemma) and not closure.is_established[lemma] {
+      has(set, lemma)
+    }
+  }
+
+  claim has(set, top)
+
+  steps_beneath_stay_inside(closure, theory, top, set, closure.steps.size)
+  padded = range_list(0, theory.size)
+    .map(lemma => has(set, lemma) or not closure.is_beneath(theory, top, lemma))
+  prove every lemma in 0..theory.size {
+    if closure.is_established[lemma] { padded[lemma] }
+  }
+
+  prove every rule in theory.rules {
+    every premise in rule.premises {
+      if closure.is_beneath(theory, top, rule.conclusion)
+          and not closure.is_established[rule.conclusion] {
+        closure.is_beneath(theory, top, premise)
+      }
+    }
+  }
+
+  prove is_closed(padded, theory.rules, theory.assumptions + more)
+  prove has(padded, top)
+}
+
+proof fn steps_beneath_stay_inside(
+  closure: Closure,
+  theory: Theory,
+  top: Size,
+  set: [Bool],
+  count: Int,
+) {
+  require closure.solves(theory, theory.assumptions), is_closed(set, theory.rules, [])
+  require 0 <= count <= closure.steps.size
+  require every lemma in 0..theory.size {
+    if closure.assumes(theory, top, lemma) { has(set, lemma) }
+  }
+
+  claim every step in closure.steps[..count] {
+    if closure.is_beneath(theory, top, step.lemma) { has(set, step.lemma) }
+  }
+
+  if count > 0 {
+    steps_beneath_stay_inside(closure, theory, top, set, count - 1)
+    step = closure.steps[count - 1]
+    if closure.is_beneath(theory, top, step.lemma) and step.rule is some(index) {
+      prove every premise in theory.rules[index].premises {
+        closure.is_beneath(theory, top, premise)
+      }
+    }
+  }
+}
