@@ -258,21 +258,68 @@ pub data Assumption is Json { id: Int, title: Text }
 // claim itself. Otherwise `assumes` has what its tree does.
 pub data Remaining is Json { status: ClaimStatus, assumes: List<Assumption>, open: List<OpenClaim> }
 
-pub fn Analysis.remaining(self, id: Int) -> Remaining {
-  summary = @summaries([id])[0]
-  var open =
-    Map.of(summary.open, each => (each, OpenClaim { id: each, title: @title(each), attempts: [] }))
-  for source in @proofs {
-    edit waiting = open.get(source.proves.id) else continue
-    missing = source.uses.map(used => used.id).filter(used => @status(used) is :open)
-    waiting.attempts.push(Attempt { proof: source.id, missing })
-  }
+// There's an attempt for each proof of the claim that counts, and it's missing its open uses.
+spec fn Analysis.lists_attempts(self, id: Int, attempts: [Attempt]) -> Bool {
+  sources = @proofs.filter(source => source.proves.id == id)
+  attempts.size == sources.size and every at, source in sources { @describes(attempts[at], source) }
+}
 
+spec fn Analysis.describes(self, attempt: Attempt, source: Proof) -> Bool {
+  attempt.proof == source.id
+    and attempt.missing == source.uses.map(used => used.id).filter(used => @is_open(used))
+}
+
+pub fn Analysis.remaining(self, id: Int) -> Remaining {
+  require 1 <= id <= @claims.size
+  claim (result.status is :open) == @is_open(id)
+  claim @lists_assumed(id, result.assumes.map(each => each.id))
+  claim @lists_open(id, result.open.map(each => each.id))
+  claim every each in result.open { @lists_attempts(each.id, each.attempts) }
+
+  summary = @summaries([id])[0]
+  attempts = @attempts_by_lemma()
   Remaining {
     status: summary.status,
     assumes: summary.assumes.map(each => Assumption { id: each, title: @title(each) }),
-    open: open.values(),
+    open: summary.open.map(each => OpenClaim {
+      id: each,
+      title: @title(each),
+      attempts: attempts[lemma_of(each)],
+    }),
   }
+}
+
+fn Analysis.attempts_by_lemma(self) -> List<List<Attempt>> {
+  claim result.size == @claims.size
+  claim every lemma, attempts in result { @lists_attempts(lemma + 1, attempts) }
+
+  var attempts = List.filled(@claims.size, List<Attempt>())
+  for at, source in @proofs {
+    invariant attempts.size == @claims.size
+    invariant every lemma, listed in attempts {
+      listed.size == @proofs[..at].filter(done => done.proves.id == lemma + 1).size
+    }
+
+    invariant every lemma, listed in attempts {
+      every place, done in @proofs[..at].filter(done => done.proves.id == lemma + 1) {
+        @describes(listed[place], done)
+      }
+    }
+
+    attempts[lemma_of(source.proves.id)].push(@attempt(source))
+  }
+
+  attempts
+}
+
+fn Analysis.attempt(self, source: Proof) -> Attempt {
+  proved require counts(source, @claims)
+  claim @describes(result, source)
+
+  proof logic.solution_is_exact(@closure, @theory, @theory.assumptions)
+  missing =
+    source.uses.map(used => used.id).filter(used => not @closure.is_established[lemma_of(used)])
+  Attempt { proof: source.id, missing }
 }
 
 fn Analysis.title(self, id: Int) -> Text { @claims[lemma_of(id)].title }
