@@ -5,9 +5,9 @@ import sql { Row }
 import server/db { Page, Tx }
 import server/http { Created }
 import server/verbs { Verbs }
-import ./access { Member }
+import ./access { Member, ReviewTables }
 import ./inputs { Paging }
-import ./standing { Decision }
+import ./standing { Decision, Proof, Revisions }
 import ./stored
 
 pub fn add_routes(edit router: http.Router<Text>) {
@@ -32,14 +32,36 @@ data Reviewed is Json { number: Int }
 fn review(reviewer: Member, edit tx: Tx, id: Int, new: NewReview) -> Created<Reviewed> {
   row = stored.proof_row(reviewer, edit tx, id)
   tables = access.to_review(reviewer, author: row.author)
-  if row.decision is :withdrawn { fail error.conflict("it was withdrawn", code: "withdrawn") }
-
+  found = stored.with_uses(reviewer, edit tx, [row])[0]
   present = stored.revisions(reviewer, edit tx)
-  if new.version != stored.with_uses(reviewer, edit tx, [row])[0].version(present) {
+  must_be_reviewable(found, present, new.version)
+  Created(save_review(reviewer, edit tx, tables, found, proof_only(present), new))
+}
+
+spec fn is_reviewable(found: Proof, present: Revisions, version: Int) -> Bool {
+  found.decision is not :withdrawn and version == found.exact_version(present)
+}
+
+fn must_be_reviewable(found: Proof, present: Revisions, version: Int) {
+  claim succeeds == is_reviewable(found, present, version)
+
+  if found.decision is :withdrawn { fail error.conflict("it was withdrawn", code: "withdrawn") }
+  if version != found.version(present) {
     fail error.conflict("it was reviewed, or a claim was reworded, since then", code: "changed")
   }
+}
 
-  number = row.review_count + 1
+fn save_review(
+  reviewer: Member,
+  edit tx: Tx,
+  tables: ReviewTables,
+  found: Proof,
+  present: ProofOnly<Revisions>,
+  new: NewReview,
+) -> Reviewed {
+  proved require is_reviewable(found, present, new.version)
+
+  (id, number) = (found.id, found.review_count + 1)
   tx.execute("""
     insert into {tables.reviews} (proof_id, number, verdict, reviewer, comment)
     values ({id}, {number}, {new.verdict}, {reviewer.name}, {new.comment})
@@ -59,7 +81,7 @@ fn review(reviewer: Member, edit tx: Tx, id: Int, new: NewReview) -> Created<Rev
     where proof_id = {id}
     """)
 
-  Created(Reviewed { number })
+  Reviewed { number }
 }
 
 data Review is Json, Row {

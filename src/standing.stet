@@ -49,6 +49,14 @@ pub fn Proof.status(self, present: Revisions) -> ProofStatus {
         and present.by_claim[cited.id - 1] == cited.revision)
     })
 
+  // Otherwise it's whatever a person last decided.
+  claim result is :suspended or match @decision {
+    :proposed => result is :proposed
+    :accepted => result is :accepted
+    :rejected => result is :rejected
+    :withdrawn => result is :withdrawn
+  }
+
   is_current = present.has(@proves) and @uses.all(used => present.has(used))
   match @decision {
     :proposed => if is_current { :proposed } else { :suspended }
@@ -61,5 +69,43 @@ pub fn Proof.status(self, present: Revisions) -> ProofStatus {
 // A number that goes up whenever the proof is reviewed or one of its claims is reworded. A review
 // has to give it, so that no verdict lands on something that its reviewer didn't read.
 pub fn Proof.version(self, present: Revisions) -> Int {
+  claim result == @exact_version(present)
+
   @review_count + present.of_cited(@proves) + @uses.sum(used => present.of_cited(used))
+}
+
+pub spec fn Revisions.at(self, id: Int) -> Int { @by_claim.get(id - 1) else 0 }
+
+pub spec fn Proof.exact_version(self, present: Revisions) -> Int {
+  @review_count + present.at(@proves.id) + @uses.sum(used => present.at(used.id))
+}
+
+// A reviewer reads a proof, and later sends a verdict. This takes from the database's rules that a
+// proof always names the same claims, and that revisions and review counts never fall.
+pub proof fn version_shows_any_change(seen: Proof, then: Revisions, found: Proof, now: Revisions) {
+  require found.proves.id == seen.proves.id, found.uses.size == seen.uses.size
+  require every at, used in seen.uses { found.uses[at].id == used.id }
+  require found.review_count >= seen.review_count
+  require every cited in [seen.proves] + seen.uses { now.at(cited.id) >= then.at(cited.id) }
+
+  claim (found.exact_version(now) == seen.exact_version(then))
+    == (found.review_count == seen.review_count
+      and every cited in [seen.proves] + seen.uses { now.at(cited.id) == then.at(cited.id) })
+
+  totals_match(seen.uses, then, found.uses, now)
+}
+
+proof fn totals_match(seen: [Citation], then: Revisions, found: [Citation], now: Revisions) {
+  require found.size == seen.size
+  require every at, used in seen {
+    found[at].id == used.id and now.at(used.id) >= then.at(used.id)
+  }
+
+  claim found.sum(used => now.at(used.id)) >= seen.sum(used => then.at(used.id))
+  claim (found.sum(used => now.at(used.id)) == seen.sum(used => then.at(used.id)))
+    == every used in seen { now.at(used.id) == then.at(used.id) }
+
+  if seen.size > 0 {
+    totals_match(seen[..seen.size - 1], then, found[..seen.size - 1], now)
+  }
 }
