@@ -78,12 +78,20 @@ pub Member is verbs.Caller<Text> {
 }
 
 fn Member.must_be(self, least: Role) {
+  claim succeeds == match least {
+    :researcher => true
+    :reviewer => @role is :reviewer | :lead
+    :lead => @role is :lead
+  }
+
   if Int(@role) < Int(least) { fail error.forbidden("that takes the role of {least}") }
 }
 
 pub fn seats(member: Member) -> sql.Rows<Seats> { Seats.readable(member.project) }
 
 pub fn seats_for_lead(member: Member) -> sql.Writable<Seats> {
+  claim if succeeds { member.role is :lead }
+
   member.must_be(:lead)
   Seats.writable(member.project)
 }
@@ -130,6 +138,8 @@ Wordings is tables.OfTenant {
 pub fn claims(member: Member) -> sql.Writable<Claims> { Claims.writable(member.project) }
 
 pub fn claims_for_lead(member: Member) -> sql.Writable<Claims> {
+  claim if succeeds { member.role is :lead }
+
   member.must_be(:lead)
   Claims.writable(member.project)
 }
@@ -166,6 +176,8 @@ pub fn premises_to_add(member: Member) -> sql.Writable<Premises> {
 }
 
 pub fn proofs_to_withdraw(member: Member, author: Str) -> sql.Writable<Proofs> {
+  claim if succeeds { member.name == author or member.role is :lead }
+
   if author != member.name { member.must_be(:lead) }
   Proofs.writable(member.project)
 }
@@ -188,6 +200,8 @@ pub data ReviewTables {
 }
 
 pub fn to_review(member: Member, author: Str) -> ReviewTables {
+  claim if succeeds { member.role is :reviewer | :lead and member.name != author }
+
   member.must_be(:reviewer)
   if author == member.name {
     fail error.forbidden("it's your own proof", code: "own_proof")

@@ -2,6 +2,7 @@ import keys
 import server/access_test { Customer }
 import server/scenarios
 import server/test_db
+import server/two_worlds
 import ./helpers { add_account, new_team, with_server }
 
 with scenarios
@@ -49,4 +50,33 @@ test "each route keeps projects apart, and each role to its rights" {
     ],
     read_rows: test_db.rows,
   )
+}
+
+// The test above wouldn't see a leak through a count, an id or a refusal. The outsider has a
+// project of their own, in which they go on to add a claim and a proof with the same numbers.
+test "nobody outside a project can tell what's in it" {
+  set_time_limit(10m)
+  two_worlds.run(with_server, worlds => {
+    (team, other) = (new_team(), new_team("other"))
+    _ = worlds.secretly(owner: team.lead, outsiders: [other.lead], () => {
+      goal = team.add_goal("secret goal")
+      team.reword(goal)
+      team.assume(goal)
+      _ = team.add_accepted(goal, [goal])
+      team.get("/claims/{goal}")
+    })
+
+    theirs = other.add_goal("their goal")
+    their_proof = other.add_accepted(theirs, [])
+
+    // The test doesn't find these ids by itself.
+    for path in [team.path, other.path] {
+      reports = ["", "/wordings", "/tree", "/remaining", "/unlocks"]
+      worlds.also_get(reports.map(report => "{path}/claims/{theirs}{report}"))
+      worlds.also_get(["{path}/proofs/{their_proof}", "{path}/proofs/{their_proof}/reviews"])
+    }
+
+    expect other.lead.delete("{team.path}/members/team-reviewer").status() == 404
+    expect other.lead.delete("{other.path}/members/other-reviewer").status() == 204
+  })
 }
