@@ -113,5 +113,25 @@ pub Migrations is db.Schema {
       "add_declarations",
       "alter table claim add assumed_revision bigint, add is_goal boolean not null default false",
     ),
+
+    // ## An assumption is for a wording that its lead could read
+
+    db.step(
+      "check_assumed_revision",
+      "alter table claim add constraint assumed_wording_exists check (assumed_revision between 1 and revision)",
+    ),
+    db_rules.on_update(
+      "rewording_ends_assumption",
+      "claim",
+      "new.revision = old.revision or new.assumed_revision is distinct from new.revision",
+    ),
+
+    // Proofs refer to wordings, so this keeps them from naming a future revision too.
+    db_rules.always(
+      "claim_is_at_its_latest_wording",
+      "claim",
+      "revision = (select max(revision) from wording where project = claim.project and claim_id = claim.id)",
+    ),
+    db_rules.on_delete("wording_is_kept", "wording", "false"),
   ]
 }
