@@ -133,5 +133,62 @@ pub Migrations is db.Schema {
       "revision = (select max(revision) from wording where project = claim.project and claim_id = claim.id)",
     ),
     db_rules.on_delete("wording_is_kept", "wording", "false"),
+
+    // ## A proof's revisions are those that its latest reviewer read
+
+    // `version` is the one that the reviewer sent, as in standing.stet. It's only null for an old
+    // review that another had already replaced. An older build doesn't save it, so can't review.
+    db.step(
+      "add_review_version",
+      """
+        alter table review add version bigint;
+        update review set version = review.number - 1 + proof.revision + (
+          select coalesce(sum(premise.revision), 0) from premise
+          where premise.project = proof.project and premise.proof_id = proof.id)
+        from proof
+        where proof.project = review.project and proof.id = review.proof_id
+          and proof.review_count = review.number
+        """,
+    ).block_rollback(),
+    db_rules.always(
+      "proof_is_as_reviewed",
+      "proof",
+      """
+        review_count = 0 or exists (
+          select 1 from review
+          where project = proof.project and proof_id = proof.id and number = proof.review_count
+            and proof.decision in (verdict, 'withdrawn')
+            and version = number - 1 + proof.revision + (
+              select coalesce(sum(revision), 0) from premise
+              where project = proof.project and proof_id = proof.id))
+        """,
+    ),
+
+    // With the rule above, this refuses a review whose version is out of date when it commits.
+    db_rules.on_insert(
+      "review_is_of_present_wordings",
+      "review",
+      """
+        exists (
+          select 1 from proof join claim on claim.project = proof.project and claim.id = proof.claim_id
+          where proof.project = new.project and proof.id = new.proof_id
+            and proof.review_count = new.number and proof.decision = new.verdict
+            and proof.revision = claim.revision)
+        and not exists (
+          select 1 from premise
+          where premise.project = new.project and premise.proof_id = new.proof_id
+            and premise.revision <> (
+              select revision from claim where project = premise.project and id = premise.claim_id))
+        """,
+    ),
+    db_rules.on_insert(
+      "review_is_by_a_reviewer",
+      "review",
+      """
+        exists (
+          select 1 from st_seat
+          where tenant = new.project and who = new.reviewer and role in ('reviewer', 'lead'))
+        """,
+    ),
   ]
 }

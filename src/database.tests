@@ -3,7 +3,8 @@ import keys
 import sql
 import server/scenarios
 import server/test_db
-import ./helpers { new_team, with_server }
+import ./helpers { Team, new_team, with_server }
+import ./main
 
 with scenarios
 with Keys, keys.KeyChecks = helpers.server_keys()
@@ -45,5 +46,71 @@ test "a claim is at its latest wording, which can't be swapped for another" {
       "delete from wording",
       "insert into wording select project, id, 1, 'false', 'eve' from claim",
     ])
+  })
+}
+
+// Proof 1 is of claim 1, uses claim 2, and has had one review.
+fn team_with_accepted_proof() -> Team {
+  team = new_team()
+  _ = team.add_accepted(team.add_claim("a"), [team.add_claim("b")])
+  team
+}
+
+test "only a review brings a suspended proof back, or changes the verdict on it" {
+  with_server(() => {
+    team = team_with_accepted_proof()
+    for id in [1, 2] { team.reword(id) }
+    expect_refused("proof_is_as_reviewed", ["update proof set revision = 2"])
+    expect_refused("proof_is_as_reviewed", ["update premise set revision = 2"])
+    expect_refused("proof_is_as_reviewed", ["update proof set decision = 'rejected'"])
+  })
+}
+
+fn second_review(version: Int, reviewer: Str) -> Sql {
+  """
+    insert into review (project, proof_id, number, version, verdict, reviewer, comment)
+    select project, id, 2, {version}, 'accepted', {reviewer}, '' from proof
+    """
+}
+
+test "a review is a reviewer's, and of the wordings as they are when it's saved" {
+  with_server(() => {
+    team = team_with_accepted_proof()
+    stale = team.version(1)
+    team.reword(each(1, 2))
+    (counted, fresh): (Sql, Int) = ("update proof set review_count = 2", team.version(1))
+    renewed: List<Sql> = [
+      counted,
+      "update proof set revision = (select revision from claim where id = 1)",
+      "update premise set revision = (select revision from claim where id = 2)",
+    ]
+
+    expect_refused("review_is_of_present_wordings", [second_review(stale, "team-lead"), counted])
+    expect_refused("review_is_of_present_wordings", [second_review(fresh, "team-lead")])
+    expect_refused("proof_is_as_reviewed", renewed + [second_review(stale, "team-lead")])
+    expect_refused("review_is_by_a_reviewer", renewed + [second_review(fresh, "admin")])
+  })
+}
+
+test "reviews from before versions were saved keep their effect" {
+  old_rows: List<Sql> = [
+    """
+      insert into account values ('ann', null), ('bo', null);
+      insert into st_seat (tenant, who, role) values ('p', 'ann', 'lead');
+      insert into project values ('p', 'old');
+      insert into claim values ('p', 1, 'a', 1), ('p', 2, 'b', 3);
+      insert into wording select project, id, generate_series(1, revision), 'so', 'ann' from claim;
+      insert into proof values ('p', 1, 1, 1, 1, 'clearly', 'ann');
+      insert into premise values ('p', 1, 2, 2);
+      insert into review values ('p', 1, 1, 'rejected', 'bo', ''), ('p', 1, 2, 'accepted', 'bo', '');
+      update proof set decision = 'accepted', review_count = 2
+      """,
+  ]
+
+  // The first release had 13 steps.
+  test_db.run(main.main, Migrations.steps[..13], inserts: old_rows, () => {
+    expect test_db.rows("select coalesce(version, 0) from review order by number")
+      == [[some("0")], [some("4")]]
+    expect test_db.rows("select decision from proof") == [[some("accepted")]]
   })
 }

@@ -63,8 +63,8 @@ fn save_review(
 
   (id, number) = (found.id, found.review_count + 1)
   tx.execute("""
-    insert into {tables.reviews} (proof_id, number, verdict, reviewer, comment)
-    values ({id}, {number}, {new.verdict}, {reviewer.name}, {new.comment})
+    insert into {tables.reviews} (proof_id, number, version, verdict, reviewer, comment)
+    values ({id}, {number}, {new.version}, {new.verdict}, {reviewer.name}, {new.comment})
     """)
 
   // The verdict is about the present wordings, so accepting a suspended proof brings it back.

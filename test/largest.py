@@ -56,8 +56,8 @@ def add_all_proofs_but_one(project):
           select :'p', n, (n - 1) % {CLAIMS} + 1, 1, case when n <= {CLAIMS} then 1 else 6 end,
             'clearly', 'ann', 'accepted', 1
           from generate_series(1, {PROOFS - 1}) n;
-        insert into review (project, proof_id, number, verdict, reviewer, comment)
-          select project, id, 1, 'accepted', 'bo', '' from proof where project = :'p';
+        insert into review (project, proof_id, number, version, verdict, reviewer, comment)
+          select project, id, 1, 1 + use_count, 'accepted', 'bo', '' from proof where project = :'p';
         insert into premise (project, proof_id, claim_id, revision)
           select project, id,
             case when use_count = 1 then (claim_id + {CLAIMS} - 2) % {CLAIMS} + 1
