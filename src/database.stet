@@ -190,5 +190,41 @@ pub Migrations is db.Schema {
           where tenant = new.project and who = new.reviewer and role in ('reviewer', 'lead'))
         """,
     ),
+
+    // ## What's been proposed, reviewed or withdrawn stays so
+
+    db_rules.on_update(
+      "withdrawal_is_final",
+      "proof",
+      "old.decision <> 'withdrawn' or new.decision = 'withdrawn'",
+    ),
+    db_rules.on_update(
+      "proof_only_moves_forward",
+      "proof",
+      """
+        new.project = old.project and new.id = old.id and new.claim_id = old.claim_id
+          and new.use_count = old.use_count and new.argument = old.argument and new.author = old.author
+          and new.revision >= old.revision and new.review_count >= old.review_count
+        """,
+    ),
+    db_rules.on_update(
+      "premise_only_moves_forward",
+      "premise",
+      """
+        new.project = old.project and new.proof_id = old.proof_id and new.claim_id = old.claim_id
+          and new.revision >= old.revision
+        """,
+    ),
+
+    // A proof that had lost its premises would establish its claim outright.
+    db_rules.always(
+      "proof_has_its_premises",
+      "proof",
+      "use_count = (select count(*) from premise where project = proof.project and proof_id = proof.id)",
+    ),
+    db_rules.on_update("review_is_final", "review", "false"),
+    db_rules.on_delete("proof_is_kept", "proof", "false"),
+    db_rules.on_delete("premise_is_kept", "premise", "false"),
+    db_rules.on_delete("review_is_kept", "review", "false"),
   ]
 }

@@ -92,6 +92,53 @@ test "a review is a reviewer's, and of the wordings as they are when it's saved"
   })
 }
 
+test "a withdrawal is final, even of a proof that was accepted" {
+  with_server(() => {
+    team = team_with_accepted_proof()
+    _ = team.propose(1, [])
+    for id in [1, 2] {
+      expect team.researcher.delete("{team.path}/proofs/{id}").status() == 204
+    }
+
+    expect_refused("withdrawal_is_final", ["update proof set decision = 'accepted' where id = 1"])
+    expect_refused("withdrawal_is_final", ["update proof set decision = 'proposed' where id = 2"])
+    expect_refused("proof_is_kept", ["delete from proof where id = 2"])
+  })
+}
+
+test "a proof keeps its argument, its claims and its reviews" {
+  with_server(() => {
+    team = team_with_accepted_proof()
+    expect team.review(team.lead, 1, "rejected", team.version(1)).status() == 201
+    _ = team.propose(1, [2])
+    cases: List<(Text, Sql)> = [
+      ("proof_only_moves_forward", "update proof set argument = 'something else'"),
+      ("proof_only_moves_forward", "update proof set claim_id = 2"),
+      (
+        "proof_only_moves_forward",
+        "update proof set decision = 'accepted', review_count = 1 where id = 1",
+      ),
+      ("premise_only_moves_forward", "update premise set claim_id = 1"),
+      (
+        "proof_has_its_premises",
+        "insert into premise select project, 2, 1, 1 from claim where id = 1",
+      ),
+      (
+        "proof_has_its_premises",
+        "insert into proof select project, 3, 1, 1, 1, 'so', 'eve' from claim where id = 1",
+      ),
+      ("review_is_final", "update review set version = version + 1 where number = 1"),
+      ("review_is_kept", "delete from review where number = 1"),
+    ]
+
+    for (rule, statement) in cases { expect_refused(rule, [statement]) }
+    expect_refused("premise_is_kept", [
+      "delete from premise where proof_id = 1",
+      "insert into premise select project, 1, 1, 1 from claim where id = 1",
+    ])
+  })
+}
+
 test "reviews from before versions were saved keep their effect" {
   old_rows: List<Sql> = [
     """
