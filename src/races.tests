@@ -1,0 +1,118 @@
+// Each test races two writes, of which the later has to see the earlier. A simulation of the whole
+// server only has time for about ten orders. But in a scene each trip to the database takes a few
+// milliseconds, so these slide one write past the other, a millisecond at a time.
+import keys
+import tasks
+import server/scenarios { Reply, wait }
+import ./helpers { Team, new_team, with_server }
+
+with scenarios
+with Keys, keys.KeyChecks = helpers.server_keys()
+
+const max_head_start = 50
+
+// Returns the two statuses. If the head start is negative, it's the second call's.
+fn race(
+  head_start: Duration,
+  first: concurrent fn() -> Reply,
+  second: concurrent fn() -> Reply,
+) -> (Int, Int) {
+  statuses = tasks.map_index(2, i => {
+    wait(max(if i == 0 { 0s - head_start } else { head_start }, 0s))
+    if i == 0 { first().status() } else { second().status() }
+  })
+
+  (statuses[0], statuses[1])
+}
+
+// Runs a round for each head start. Between them, they have to end in both of the two ways.
+fn expect_endings(one: (Int, Int), other: (Int, Int), round: fn(Team, Duration) -> (Int, Int)) {
+  with_server(() => {
+    team = new_team()
+    var endings = Set<(Int, Int)>()
+    for ms in -max_head_start..=max_head_start { endings.add(round(team, 1ms * ms)) }
+    expect endings == Set.of([one, other])
+  })
+}
+
+test "a verdict never lands on a wording that came in meanwhile" {
+  set_time_limit(5m)
+  is_of_conclusion = each(true, false)
+  expect_endings((201, 200), (409, 200), (team, head_start) => {
+    (a, b) = (team.add_claim("a"), team.add_claim("b"))
+    id = team.propose(a, [b])
+    version = team.version(id)
+    statuses = race(
+      head_start,
+      () => team.review(team.reviewer, id, "accepted", version),
+      () => team.reword_from(if is_of_conclusion { a } else { b }, 1, "something else"),
+    )
+
+    expect team.proof_status(id) == "suspended"
+    statuses
+  })
+}
+
+test "an acceptance never undoes a withdrawal" {
+  set_time_limit(5m)
+  expect_endings((201, 204), (409, 204), (team, head_start) => {
+    id = team.propose(team.add_claim("a"), [])
+    version = team.version(id)
+    statuses = race(
+      head_start,
+      () => team.review(team.reviewer, id, "accepted", version),
+      () => team.researcher.delete("{team.path}/proofs/{id}"),
+    )
+
+    expect team.proof_status(id) == "withdrawn"
+    statuses
+  })
+}
+
+test "of two verdicts on one version, one is refused" {
+  set_time_limit(5m)
+  expect_endings((201, 409), (409, 201), (team, head_start) => {
+    id = team.propose(team.add_claim("a"), [])
+    version = team.version(id)
+    statuses = race(
+      head_start,
+      () => team.review(team.reviewer, id, "accepted", version),
+      () => team.review(team.lead, id, "rejected", version),
+    )
+
+    expect team.proof_status(id) == if statuses.0 == 201 { "accepted" } else { "rejected" }
+    statuses
+  })
+}
+
+test "a reviewer who's being demoted either accepts in time, or is refused" {
+  set_time_limit(5m)
+  expect_endings((201, 204), (403, 204), (team, head_start) => {
+    expect team.set_role(team.lead, "team-reviewer", "reviewer").status() == 204
+    id = team.propose(team.add_claim("a"), [])
+    version = team.version(id)
+    statuses = race(
+      head_start,
+      () => team.review(team.reviewer, id, "accepted", version),
+      () => team.set_role(team.lead, "team-reviewer", "researcher"),
+    )
+
+    expect team.proof_status(id) == if statuses.0 == 201 { "accepted" } else { "proposed" }
+    statuses
+  })
+}
+
+test "an assumption never lands on a wording that came in meanwhile" {
+  set_time_limit(5m)
+  expect_endings((204, 200), (409, 200), (team, head_start) => {
+    id = team.add_claim("a")
+    statuses = race(
+      head_start,
+      () => team.lead.put("{team.path}/assumptions/{id}", `{"revision":1}`),
+      () => team.reword_from(id, 1, "something else"),
+    )
+
+    expect not team.is_established(id)
+    statuses
+  })
+}
