@@ -2,78 +2,142 @@
 // and shares no code with it. The model stores suspensions, where the server works them out.
 import json
 import keys
-import server/scenarios { kill, start }
+import random
+import server/scenarios { TestClient, kill, start }
 import ./helpers { Team, new_team, with_server }
 
 with scenarios
 with Keys, keys.KeyChecks = helpers.server_keys()
 
-const claim_count = 4
-const goals = [1, 2, 3]
+// A Pick chooses one of the claims or proofs so far.
+type Pick = u8
+type Uses = List<Pick> where it.size <= 3
+type Person = researcher | reviewer | lead
+type Verdict = accepted | rejected
 
-type Id = Int where 1 <= it <= claim_count
-type Uses = Set<Id> where it.size <= 2
-
-// A u8 picks one of the proofs so far.
 type Action =
-  | propose(Id, Uses)
-  | propose_and_accept(Id, Uses)
-  | accept(u8)
-  | reject(u8)
-  | withdraw(u8)
-  | reword(Id)
-  | assume(Id)
-  | stop_assuming(Id)
+  | add_claim
+  | propose(Person, Pick, Uses)
+  | propose_and_accept(Pick, Uses)
+  | review(Person, Pick, Verdict)
+  | accept_old_version(Pick)
+  | withdraw(Person, Pick)
+  | reword(Pick)
+  | assume(Pick)
+  | stop_assuming(Pick)
+  | add_goal(Pick)
+  | remove_goal(Pick)
   | crash
 
-type Actions = List<Action> where it.size <= 12
+data ModelProof {
+  proves: Int,
+  uses: List<Int>,
+  author: Person,
+  status: Text = "proposed",
+  versions: List<Int> = [],  // Each that the server has shown.
+  has_changed: Bool = true,  // Since it last showed one.
+}
 
-data ModelProof { proves: Int, uses: List<Int>, counts: Bool = false, is_withdrawn: Bool = false }
-data Model { proofs: List<ModelProof> = [], assumed: Set<Int> = Set() }
+fn ModelProof.counts(self) -> Bool { @status == "accepted" }
+
+data Model {
+  team: Team,
+  claim_count: Int = 0,
+  goals: Set<Int> = Set(),
+  assumed: Set<Int> = Set(),
+  proofs: List<ModelProof> = [],
+}
+
+// ## What the spec says
 
 fn Model.established(self) -> Set<Int> {
   var known = copy @assumed
-  for _ in 0..claim_count {
+  for _ in 0..@claim_count {
     for each in @proofs {
-      if each.counts and each.uses.all(id => known.has(id)) { known.add(each.proves) }
+      if each.counts() and each.uses.all(id => known.has(id)) { known.add(each.proves) }
     }
   }
 
   known
 }
 
-fn Model.apply(edit self, team: Team, action: Action) {
-  match action {
-    :propose(id, uses) => {
-      @proofs.push(ModelProof { proves: id, uses: uses.map(used => Int(used)).sorted() })
-      expect team.propose(id, @proofs[@proofs.size - 1].uses) == @proofs.size
-    }
-    :propose_and_accept(id, uses) => {
-      @apply(team, :propose(id, uses))
-      @review(team, @proofs.size - 1, "accepted")
-    }
-    :accept(pick) => if @proofs.size > 0 { @review(team, pick % @proofs.size, "accepted") }
-    :reject(pick) => if @proofs.size > 0 { @review(team, pick % @proofs.size, "rejected") }
-    :withdraw(pick) => if @proofs.size > 0 {
-      at = pick % @proofs.size
-      expect team.researcher.delete("{team.path}/proofs/{at + 1}").status() == 204
-      @proofs[at].counts = false
-      @proofs[at].is_withdrawn = true
-    }
-    :reword(id) => {
-      team.reword(id)
-      _ = @assumed.swap_remove(id)
-      for edit each in @proofs {
-        if each.proves == id or each.uses.has(id) { each.counts = false }
+// The claim, and all that's used by an accepted proof of an open claim among them.
+fn Model.waited_for(self, id: Int) -> List<Int> {
+  known = @established()
+  var found = Set.of([id])
+  for _ in 0..@claim_count {
+    for each in @proofs {
+      if each.counts() and found.has(each.proves) and not known.has(each.proves) {
+        found.extend(each.uses)
       }
     }
-    :assume(id) => {
-      team.assume(id)
-      @assumed.add(id)
+  }
+
+  found.keys().sorted()
+}
+
+// ## Acting on both
+
+fn Model.client(self, person: Person) -> TestClient {
+  match person {
+    :researcher => @team.researcher
+    :reviewer => @team.reviewer
+    :lead => @team.lead
+  }
+}
+
+fn Model.claim_id(self, pick: Pick) -> Int { pick % @claim_count + 1 }
+
+fn Model.apply(edit self, action: Action) {
+  path = copy @team.path
+  match action {
+    :add_claim => {
+      @claim_count += 1
+      expect @team.add_claim("c{@claim_count}") == @claim_count
     }
-    :stop_assuming(id) => {
-      expect team.lead.delete("{team.path}/assumptions/{id}").status() == 204
+    :propose(author, pick, picks) => {
+      uses = Set.of(picks.map(used => @claim_id(used))).keys()
+      body = @team.proof_body(@claim_id(pick), uses)
+      @proofs.push(ModelProof { proves: @claim_id(pick), uses: uses.sorted(), author })
+      expect @client(author).post("{path}/proofs", body).int_at("id") == @proofs.size
+    }
+    :propose_and_accept(pick, picks) => {
+      @apply(:propose(:researcher, pick, picks))
+      @review(:reviewer, @proofs.size - 1, :accepted)
+    }
+    :review(by, pick, verdict) => if @proofs.size > 0 { @review(by, pick % @proofs.size, verdict) }
+    :accept_old_version(pick) => if @proofs.size > 0 { @accept_old_versions(pick % @proofs.size) }
+    :withdraw(by, pick) => if @proofs.size > 0 {
+      at = pick % @proofs.size
+      may = by == @proofs[at].author or by is :lead
+      expect @client(by).delete("{path}/proofs/{at + 1}").status() == if may { 204 } else { 403 }
+      if may { @proofs[at].status = "withdrawn" }
+    }
+    :reword(pick) => {
+      id = @claim_id(pick)
+      @team.reword(id)
       _ = @assumed.swap_remove(id)
+      for edit each in @proofs {
+        if each.proves != id and not each.uses.has(id) { continue }
+        each.has_changed = true
+        if each.status is "proposed" | "accepted" { each.status = "suspended" }
+      }
+    }
+    :assume(pick) => {
+      @team.assume(@claim_id(pick))
+      @assumed.add(@claim_id(pick))
+    }
+    :stop_assuming(pick) => {
+      expect @team.lead.delete("{path}/assumptions/{@claim_id(pick)}").status() == 204
+      _ = @assumed.swap_remove(@claim_id(pick))
+    }
+    :add_goal(pick) => {
+      expect @team.lead.put("{path}/goals/{@claim_id(pick)}", "").status() == 204
+      @goals.add(@claim_id(pick))
+    }
+    :remove_goal(pick) => {
+      expect @team.lead.delete("{path}/goals/{@claim_id(pick)}").status() == 204
+      _ = @goals.swap_remove(@claim_id(pick))
     }
     :crash => {
       kill()
@@ -82,27 +146,71 @@ fn Model.apply(edit self, team: Team, action: Action) {
   }
 }
 
-fn Model.review(edit self, team: Team, at: Int, verdict: Str) {
-  status = team.review(team.reviewer, at + 1, verdict, team.version(at + 1)).status()
-  expect status == if @proofs[at].is_withdrawn { 409 } else { 201 }
-  if status == 201 { @proofs[at].counts = verdict == "accepted" }
-}
-
-fn Model.check_statuses(self, team: Team) {
-  (known, listed) = (@established(), team.get("/claims"))
-  for id in 1..=claim_count {
-    expect (listed.text_at("items.{id - 1}.status") == "established") == known.has(id)
+fn Model.review(edit self, by: Person, at: Int, verdict: Verdict) {
+  status = @team.review(@client(by), at + 1, verdict.name, @team.version(at + 1)).status()
+  edit reviewed = @proofs[at]
+  if by is :researcher or by == reviewed.author {
+    expect status == 403
+  } else if reviewed.status == "withdrawn" {
+    expect status == 409
+  } else {
+    expect status == 201
+    reviewed.status = verdict.name
+    reviewed.has_changed = true
   }
 }
 
-fn Model.check_tree(self, team: Team, id: Int) {
-  tree = team.get("/claims/{id}/tree")
+fn Model.accept_old_versions(self, at: Int) {
+  stale = @proofs[at]
+  by = @client(if stale.author is :lead { :reviewer } else { :lead })
+  for version in stale.versions[..stale.versions.size - 1] {
+    expect @team.review(by, at + 1, "accepted", version).status() == 409
+  }
+}
+
+// ## Comparing them
+
+fn Model.status(self, id: Int) -> Text {
+  if @established().has(id) { "established" } else { "open" }
+}
+
+fn Model.check_lists(edit self) {
+  claims = @team.get("/claims")
+  expect claims.int_at("items.size") == @claim_count
+  for id in 1..=@claim_count {
+    expect claims.text_at("items.{id - 1}.status") == @status(id)
+    expect claims.json_at("items.{id - 1}.is_assumed") == "{@assumed.has(id)}"
+    expect claims.json_at("items.{id - 1}.is_goal") == "{@goals.has(id)}"
+  }
+
+  proofs = @team.get("/proofs")
+  expect proofs.int_at("items.size") == @proofs.size
+  for at, edit each in @proofs {
+    expect proofs.text_at("items.{at}.status") == each.status
+
+    // A review or a rewording gives it a version that it's never had, and nothing else changes
+    // that.
+    version = proofs.int_at("items.{at}.version")
+    expect if each.has_changed {
+      not each.versions.has(version)
+    } else {
+      each.versions.last() == version
+    }
+
+    each.versions.push_unique(version)
+    each.has_changed = false
+  }
+}
+
+// Returns what the tree assumes.
+fn Model.check_tree(self, id: Int) -> List<Int> {
+  tree = @team.get("/claims/{id}/tree")
   var shown = List<Int>(), leaves = List<Int>()
   for at in 0..tree.int_at("steps.size") {
     step = tree.int_at("steps.{at}.id")
     if tree.json_at("steps.{at}.proof").to_int() is some(number) {
       source = @proofs[number - 1]
-      expect source.counts and source.proves == step and source.uses.all(used => shown.has(used))
+      expect source.counts() and source.proves == step and source.uses.all(used => shown.has(used))
       expect tree.json_at("steps.{at}.uses") == json.encode(source.uses)
     } else {
       expect @assumed.has(step)
@@ -113,41 +221,152 @@ fn Model.check_tree(self, team: Team, id: Int) {
   }
 
   expect shown.last() == id and tree.json_at("assumes") == json.encode(leaves.sorted())
-  if goals.has(id) {
-    expect team.get("/goals").json_at("items.{id - 1}.assumes") == tree.json_at("assumes")
+  leaves
+}
+
+fn titled(id: Int) -> Text { "\"id\":{id},\"title\":\"c{id}\"" }
+
+fn Model.open_claim_json(self, id: Int) -> Text {
+  known = @established()
+  var attempts = List<Text>()
+  for at, each in @proofs {
+    if not each.counts() or each.proves != id { continue }
+    missing = each.uses.filter(used => not known.has(used))
+    attempts.push(json.object().put("proof", at + 1).put("missing", missing).finish())
   }
+
+  "\{{titled(id)},\"attempts\":[{attempts.join(",")}]\}"
+}
+
+// Compares each claim's tree and what remains of it, and the list of goals.
+fn Model.check_reports(self) {
+  known = @established()
+  var leaves = Map<Int, List<Int>>(), goals = List<Text>()
+  for id in known { leaves[id] = @check_tree(id) }
+  for id in 1..=@claim_count {
+    beneath = @waited_for(id)
+    open = beneath.filter(each => not known.has(each))
+    assumes = Set.of(beneath.flat_map(each => copy leaves.get(each) else [])).keys().sorted()
+    if not known.has(id) { expect @team.get("/claims/{id}/tree").status() == 409 }
+
+    remaining = @team.get("/claims/{id}/remaining")
+    expect remaining.text_at("status") == @status(id)
+    expect remaining.json_at("assumes") == "[{assumes.map(each => "\{{titled(each)}\}").join(",")}]"
+    expect remaining.json_at("open") == "[{open.map(each => @open_claim_json(each)).join(",")}]"
+    if @goals.has(id) {
+      goals.push(
+        json.object()
+          .put("id", id)
+          .put("title", "c{id}")
+          .put("status", @status(id))
+          .put("assumes", assumes)
+          .put("open", open)
+          .finish()
+      )
+    }
+  }
+
+  expect @team.get("/goals").json_at("items") == "[{goals.join(",")}]"
 }
 
 // Really accepts each ranked lemma, counts the goals that it finished, and takes it back.
-fn Model.check_ranking(edit self, team: Team) {
-  (known, ranking) = (@established(), team.get("/ranking"))
-  expect ranking.int_at("items.size") == claim_count - known.size
+fn Model.check_ranking(edit self) {
+  (known, ranking) = (@established(), @team.get("/ranking"))
+  expect ranking.int_at("items.size") == @claim_count - known.size
   for at in 0..ranking.int_at("items.size") {
-    id = Id(ranking.int_at("items.{at}.id"))
-    promised = team.get("/claims/{id}/unlocks").json_at("goals")
-    @apply(team, :propose_and_accept(id, Set()))
-    finished = goals.filter(goal => not known.has(goal) and team.is_established(goal))
+    id = ranking.int_at("items.{at}.id")
+    promised = @team.get("/claims/{id}/unlocks").json_at("goals")
+    @apply(:propose_and_accept(Pick(id - 1), []))
+    finished =
+      @goals.keys().sorted().filter(goal => not known.has(goal) and @team.is_established(goal))
     expect ranking.int_at("items.{at}.unlocks") == finished.size
     expect promised == json.encode(finished)
-    @review(team, @proofs.size - 1, "rejected")
+    @review(:reviewer, @proofs.size - 1, :rejected)
   }
 }
 
-test "the server agrees with a model of the spec" (actions: Actions) {
-  set_time_limit(5m)
+// ## Histories
+
+// A project with four claims, of which three are goals.
+fn Model.new(take team: Team) -> Model {
+  var model = Model { team }
+  for _ in 0..4 { model.apply(:add_claim) }
+  for pick in [0, 1, 2] { model.apply(:add_goal(Pick(pick))) }
+  model
+}
+
+// The same three people, each in another role.
+fn second_project(first: Team) -> Team {
+  id = first.researcher.post("/projects", `{"title":"second"}`).text_at("id")
+  team = Team {
+    path: "/projects/{id}",
+    lead: first.researcher,
+    reviewer: first.lead,
+    researcher: first.reviewer,
+  }
+
+  expect team.set_role(team.lead, "team-lead", "reviewer").status() == 204
+  expect team.set_role(team.lead, "team-reviewer", "researcher").status() == 204
+  team
+}
+
+type Project = first | second
+
+fn check_history(history: [(Project, Action)]) {
   with_server(() => {
     team = new_team()
-    for id in 1..=claim_count {
-      expect id == if goals.has(id) { team.add_goal("goal") } else { team.add_claim("lemma") }
+    var models = [Model.new(copy team), Model.new(second_project(team))]
+    for at, (project, action) in history {
+      models[Int(project)].apply(action)
+      for edit model in models { model.check_lists() }
+      if at % 4 == 3 { models[Int(project)].check_reports() }
     }
 
-    var model = Model {}
-    for action in actions {
-      model.apply(team, action)
-      model.check_statuses(team)
+    for edit model in models {
+      model.check_reports()
+      model.check_ranking()
     }
-
-    for id in model.established() { model.check_tree(team, id) }
-    model.check_ranking(team)
   })
+}
+
+type History = List<(Project, Action)> where it.size <= 12
+
+test "the server agrees with a model of the spec" (history: History) {
+  set_time_limit(5m)
+  check_history(history)
+}
+
+// Most actions build on the project, so that it grows chains, cycles and competing proofs.
+fn likely_action(edit rng: random.Rng) -> Action {
+  (pick, by) = (Pick(rng.below(256)), Person.all[rng.below(3)])
+  var uses = List<Pick>()
+  for _ in 0..[0, 1, 1, 1, 1, 1, 2, 2, 2, 2, 3, 3][rng.below(12)] {
+    uses.push(Pick(rng.below(256)))
+  }
+
+  match rng.below(40) {
+    0..=4 => :add_claim
+    5..=7 => :propose(by, pick, uses)
+    8..=18 => :propose_and_accept(pick, uses)
+    19..=23 => :review(by, pick, :accepted)
+    24 | 25 => :review(by, pick, :rejected)
+    26 => :accept_old_version(pick)
+    27 | 28 => :withdraw(by, pick)
+    29..=31 => :reword(pick)
+    32..=34 => :assume(pick)
+    35 => :stop_assuming(pick)
+    36 | 37 => :add_goal(pick)
+    38 => :remove_goal(pick)
+    else => :crash
+  }
+}
+
+test "the server agrees with the model through long histories" {
+  set_time_limit(5m)
+  var rng = random.new(u64(each(0..8))), history = List<(Project, Action)>()
+  for _ in 0..80 {
+    history.push((if rng.below(4) == 0 { :second } else { :first }, likely_action(edit rng)))
+  }
+
+  check_history(history)
 }
