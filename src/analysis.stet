@@ -123,7 +123,6 @@ pub proof fn Analysis.assumes_fairly(self, id: Int, listed: [Int]) {
 
   logic.outright_assumes_nothing(@closure, @theory, id - 1)
   prove every each in listed { @closure.assumes(@theory, id - 1, each - 1) }
-  if listed.first() is some(first) { prove @closure.assumes(@theory, id - 1, first - 1) }
 }
 
 // ## Trees

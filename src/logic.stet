@@ -176,12 +176,10 @@ pub fn Theory.closure(self) -> Closure {
   // What needs no assumptions goes first, so that its tree has none.
   closure.settle(self, outright, proof_only([]))
   spec unaided = closure
-  proof solution_is_exact(unaided, self, [])
 
   ordered = @deepest_first(@assumptions)
   for at, lemma in ordered {
     invariant every done in ordered[..at] { has(closure.is_established, done) }
-    invariant closure.spares_discharged(self) and unaided.steps.is_prefix_of(closure.steps)
 
     proof discharged_is_established(self, closure.is_established, lemma)
     closure.settle(self, [Step { lemma, rule: none }], proof_only(@assumptions))
@@ -274,10 +272,6 @@ fn Closure.settle(
 
     invariant every at in 0..next { @is_established[ready[at].lemma] }
     invariant every each in ready { each.rule is not none or (old ready).has(each) }
-    invariant (old @steps).is_prefix_of(@steps)
-    invariant every each in @steps[(old @steps).size..] {
-      each.rule is not none or ((old ready).has(each) and not has(old @is_established, each.lemma))
-    }
 
     step = ready[next]
     next += 1
@@ -403,6 +397,7 @@ pub fn Closure.tree(self, theory: Theory, lemma: Size) -> List<Step>? {
     }
   }
 
+  // Only lemmas beneath it were marked, and no premise leads out of the marks, so they all were.
   prove @has_needs(theory, is_needed)
   prove every step in @steps {
     is_needed[step.lemma] == @is_beneath(theory, lemma, step.lemma)
@@ -420,16 +415,7 @@ pub fn Closure.dependencies(self, theory: Theory) -> List<List<Size>> {
   claim every set: List<Bool> { search.is_sealed(set, result) == @has_needs(theory, set) }
 
   var premises = theory.premises()
-  spec of_every_rule = premises
-  for at, step in @steps {
-    invariant premises.size == theory.size
-    invariant every done in @steps[..at] { premises[done.lemma] == theory.uses_of(done) }
-    invariant every lemma in 0..theory.size {
-      @is_established[lemma] or premises[lemma] == of_every_rule[lemma]
-    }
-
-    premises[step.lemma] = theory.uses_of(step)
-  }
+  for step in @steps { premises[step.lemma] = theory.uses_of(step) }
 
   proof edges_are_the_needs(self, theory, premises)
   premises

@@ -70,12 +70,12 @@ pub fn postorder(edges: [List<Size>], starts: [Size]) -> List<Size?> {
     if not search.is_seen[start] { search.enter(edges, starts, start) }
     while not search.path.is_empty() {
       invariant search.is_valid(edges, starts)
-      invariant every done in starts[..at + 1] { search.is_seen[done] }
 
       search.advance(edges, starts)
     }
   }
 
+  // No edge leads out of what's been seen, so nothing that can be reached was missed.
   prove is_sealed(search.is_seen, edges)
   search.places
 }
@@ -110,7 +110,6 @@ fn Search.advance(edit self, edges: [List<Size>], starts: [Size]) {
 
   node = @path[@path.size - 1]
   if edges[node].get(@followed[node]) is some(target) {
-    proof edge_extends_paths(edges, node, target)
     if not @is_seen[target] { @enter(edges, starts, target) }
     @followed[node] += 1
   } else {

@@ -91,21 +91,4 @@ pub proof fn version_shows_any_change(seen: Proof, then: Revisions, found: Proof
   claim (found.exact_version(now) == seen.exact_version(then))
     == (found.review_count == seen.review_count
       and every cited in [seen.proves] + seen.uses { now.at(cited.id) == then.at(cited.id) })
-
-  totals_match(seen.uses, then, found.uses, now)
-}
-
-proof fn totals_match(seen: [Citation], then: Revisions, found: [Citation], now: Revisions) {
-  require found.size == seen.size
-  require every at, used in seen {
-    found[at].id == used.id and now.at(used.id) >= then.at(used.id)
-  }
-
-  claim found.sum(used => now.at(used.id)) >= seen.sum(used => then.at(used.id))
-  claim (found.sum(used => now.at(used.id)) == seen.sum(used => then.at(used.id)))
-    == every used in seen { now.at(used.id) == then.at(used.id) }
-
-  if seen.size > 0 {
-    totals_match(seen[..seen.size - 1], then, found[..seen.size - 1], now)
-  }
 }

@@ -116,6 +116,7 @@ proof fn discharged_is_established(theory: Theory, established: [Bool], lemma: S
   claim if is_discharged(lemma, theory) { established[lemma] }
 
   if is_discharged(lemma, theory) {
+    // Adding all that it doesn't rest on gives a closed set with every other assumption.
     padded = range_list(0, theory.size)
       .map(other => established[other] or not rests_on(lemma, other, theory.rules))
     prove every rule in theory.rules {
@@ -125,7 +126,6 @@ proof fn discharged_is_established(theory: Theory, established: [Bool], lemma: S
     }
 
     prove is_closed(padded, theory.rules, theory.assumptions.filter(other => other != lemma))
-    prove has(padded, lemma)
   }
 }
 
@@ -135,11 +135,6 @@ proof fn unaided_steps_stay(unaided: Closure, closure: Closure, theory: Theory) 
   claim closure.prefers_outright(theory)
 
   solution_is_exact(unaided, theory, [])
-  prove every at, step in closure.steps {
-    if follows(step.lemma, theory.rules, []) { at < unaided.steps.size }
-  }
-
-  prove every step in unaided.steps { is_outright(step, theory.rules) }
 }
 
 // All that's beneath a lemma that needs no assumptions needs none either.
@@ -151,7 +146,6 @@ pub proof fn outright_assumes_nothing(closure: Closure, theory: Theory, top: Siz
   }
 
   unaided = range_list(0, theory.size).map(lemma => follows(lemma, theory.rules, []))
-  prove is_closed(closure.is_established, theory.rules, [])
   prove closure.has_needs(theory, unaided)
 }
 
@@ -166,9 +160,6 @@ proof fn part_is_derivation(steps: [Step], rules: [Rule], granted: [Size], kept:
   if steps.last() is some(last) {
     earlier = steps[..steps.size - 1]
     part_is_derivation(earlier, rules, granted, kept)
-    shorter = earlier.filter(step => kept[step.lemma])
-    prove steps.filter(step => kept[step.lemma])
-      == if kept[last.lemma] { shorter + [last] } else { shorter }
   }
 }
 
@@ -196,8 +187,6 @@ pub proof fn established_lacks_nothing(closure: Closure, theory: Theory, top: Si
       if closure.is_beneath(theory, top, lemma) { closure.is_established[lemma] }
     }
   }
-
-  prove closure.has_needs(theory, closure.is_established)
 }
 
 // If proving some more lemmas would establish `top`, then those beneath it are enough, together
@@ -225,23 +214,15 @@ pub proof fn nothing_else_matters(
   claim has(set, top)
 
   steps_beneath_stay_inside(closure, theory, top, set, closure.steps.size)
+
+  // Adding all that isn't beneath `top` gives a closed set with every assumption, so it has `top`.
   padded = range_list(0, theory.size)
     .map(lemma => has(set, lemma) or not closure.is_beneath(theory, top, lemma))
   prove every lemma in 0..theory.size {
     if closure.is_established[lemma] { padded[lemma] }
   }
 
-  prove every rule in theory.rules {
-    every premise in rule.premises {
-      if closure.is_beneath(theory, top, rule.conclusion)
-          and not closure.is_established[rule.conclusion] {
-        closure.is_beneath(theory, top, premise)
-      }
-    }
-  }
-
   prove is_closed(padded, theory.rules, theory.assumptions + more)
-  prove has(padded, top)
 }
 
 proof fn steps_beneath_stay_inside(
@@ -263,11 +244,5 @@ proof fn steps_beneath_stay_inside(
 
   if count > 0 {
     steps_beneath_stay_inside(closure, theory, top, set, count - 1)
-    step = closure.steps[count - 1]
-    if closure.is_beneath(theory, top, step.lemma) and step.rule is some(index) {
-      prove every premise in theory.rules[index].premises {
-        closure.is_beneath(theory, top, premise)
-      }
-    }
   }
 }

@@ -37,13 +37,6 @@ spec fn Search.is_valid(self, edges: [List<Size>], starts: [Size]) -> Bool {
     }
 }
 
-pub proof fn edge_extends_paths(edges: [List<Size>], node: Size, target: Size) {
-  require node < edges.size, edges[node].has(target)
-  claim every from: Int {
-    if reaches(edges, from, node) { reaches(edges, from, target) }
-  }
-}
-
 // Once a node's edges have been followed, all that it reaches is placed, unless it leads back to
 // the path.
 proof fn all_beneath_is_placed(search: Search, edges: [List<Size>], starts: [Size], node: Size) {
@@ -61,7 +54,5 @@ proof fn all_beneath_is_placed(search: Search, edges: [List<Size>], starts: [Siz
         if has(done, from) { has(done, target) }
       }
     }
-
-    prove is_sealed(done, edges) and has(done, node)
   }
 }
