@@ -172,6 +172,12 @@ pub fn Analysis.tree(self, id: Int) -> Tree? {
   }
 
   claim if result is some(tree) {
+    every step in tree.steps {
+      step.id == id or any user in tree.steps { user.uses.has(step.id) }
+    }
+  }
+
+  claim if result is some(tree) {
     every each: Int {
       tree.assumes.has(each) == any step in tree.steps { step.id == each and step.proof is none }
     }
@@ -180,9 +186,16 @@ pub fn Analysis.tree(self, id: Int) -> Tree? {
   claim if result is some(tree) { @lists_assumed(id, tree.assumes) }
 
   steps = try @closure.tree(@theory, lemma_of(id))
+  shown = steps.map(step => @tree_step(step))
+  prove every at, step in steps {
+    if step.rule is some(index) {
+      every place, premise in @theory.rules[index].premises { shown[at].uses[place] == premise + 1 }
+    }
+  }
+
   Tree {
     assumes: steps.filter(step => step.rule is none).map(step => id_of(step.lemma)).sorted(),
-    steps: steps.map(step => @tree_step(step)),
+    steps: shown,
   }
 }
 

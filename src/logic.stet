@@ -356,6 +356,14 @@ pub spec fn Closure.assumes(self, theory: Theory, top: Int, lemma: Int) -> Bool 
     and any step in @steps { step.lemma == lemma and step.rule is none }
 }
 
+pub spec fn is_used(lemma: Int, steps: [Step], rules: [Rule]) -> Bool {
+  any step in steps {
+    step.rule is some(index)
+      and index < rules.size
+      and any premise in rules[index].premises { premise == lemma }
+  }
+}
+
 // Returns the steps that establish the lemma, ending with its own, or none if it's open. A lemma
 // that several branches use has one step, since a nested tree could be exponentially large.
 pub fn Closure.tree(self, theory: Theory, lemma: Size) -> List<Step>? {
@@ -370,6 +378,12 @@ pub fn Closure.tree(self, theory: Theory, lemma: Size) -> List<Step>? {
     steps == @steps.filter(step => @is_beneath(theory, lemma, step.lemma))
   }
 
+  claim if result is some(steps) {
+    every step in steps {
+      step.lemma == lemma or is_used(step.lemma, steps, theory.rules)
+    }
+  }
+
   if not @is_established[lemma] { return none }
 
   var is_needed = List.filled(theory.size, false)
@@ -382,6 +396,16 @@ pub fn Closure.tree(self, theory: Theory, lemma: Size) -> List<Step>? {
 
     invariant every other in 0..theory.size {
       if is_needed[other] { @is_established[other] and @is_beneath(theory, lemma, other) }
+    }
+
+    invariant every other in 0..theory.size {
+      if is_needed[other] and other != lemma {
+        any user in @steps {
+          is_needed[user.lemma]
+            and user.rule is some(index)
+            and theory.rules[index].premises.has(other)
+        }
+      }
     }
 
     if is_needed[step.lemma] and step.rule is some(rule) {
