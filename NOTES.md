@@ -19,18 +19,22 @@ SPEC.md is a short brief. These are the choices that its owner is likeliest to w
 2. Every established claim has a complete supporting tree: each step is an allowed assumption, or an
    accepted proof whose every premise is in the tree.
 3. Nothing counts for a wording that nobody approved. Rewording a claim suspends every proof that
-   names it, and a claim with another sound proof stays established.
+   names it, and a claim with another sound proof stays established. A verdict is only for the
+   version that its reviewer read.
 4. An unlock count is exactly the number of goals that become established when that lemma is accepted.
 5. Only a reviewer or a lead accepts a proof, and never their own. Only a lead declares assumptions
    and goals.
 6. Nobody outside a project sees or changes any of it.
+7. What a claim is shown to assume and to lack is all that it does. An established claim follows from
+   its listed assumptions alone.
 
 ## Other rules
 - A project always has a lead. A change that would leave it none gets 409.
 - A lead may add any account to a project, without asking its owner.
 - What a member proposed or accepted still counts after they're removed or demoted.
 - The admin sees no project that they aren't in, but can issue a token for any account.
-- Claims are never deleted. Changing a title, or sending the same statement again, suspends nothing.
+- Claims, wordings, proofs and reviews are never deleted. The database refuses a `delete` of one.
+- Changing a title, or sending the same statement again, suspends nothing.
 - A proof's argument and the claims that it names never change. It may use its own conclusion, which
   never helps, but may not list a claim twice.
 - Withdrawing a proof is final, and works on an accepted one too. Rejecting isn't: the latest review

@@ -15,6 +15,9 @@ Build it with `stet build`. It needs Postgres 14 or later, and creates its own t
 It listens on 127.0.0.1:8080, unless you set HOST or PORT. To try it on a development database, leave
 DATABASE_URL unset and run `kit/bin/with-database tmp/main &`.
 
+When you upgrade from a build that didn't save a review's version, stop its copies first. The database
+refuses their reviews once it's migrated, and that build won't start again.
+
 Here Ann proves a theorem from a lemma, Bo accepts that, and Ann then allows the lemma as an assumption:
 
 ```sh
@@ -83,24 +86,63 @@ The rest are under `/projects/:project`, where anyone but a member gets 404. A m
 
 ## What's proved, and what's tested
 
-**Proved,** for any claims and proofs that are read from the database, and any call that returns
-(src/logic.stet, src/analysis.stet and src/standing.stet):
+### Proved
+These hold for any claims and proofs that are read from the database, and any call that returns. The
+claims are in src/analysis.stet and src/standing.stet, and rest on src/logic.stet and src/search.stet.
 - A claim is established exactly when it follows from the assumptions by the proofs that count.
   Claims that support only each other never are.
 - A proof counts exactly when it's accepted, and every claim that it proves or uses is still at the
-  revision that it records. A proposed or accepted proof is otherwise suspended. An assumption
-  counts only for the revision that was allowed.
+  revision that it records. A proposed or accepted proof is otherwise suspended, and a rejected or
+  withdrawn one keeps its status. An assumption counts only for the revision that was allowed.
 - Every established claim has a tree, and no open one does. The tree has the claim, and each step is
-  an assumption that counts, or a proof that counts whose every use is an earlier step.
-- The ranking has each open claim once, highest count first. Each count is exactly the number of
-  open goals that would follow if a proof of that claim, needing nothing else, were accepted.
+  an assumption that counts, or a proof that counts whose every use is an earlier step. No step is
+  spare or repeated, and `assumes` has exactly the steps that have no proof.
+- `/remaining` and `/goals` list exactly the assumptions and the open claims beneath a claim. That's
+  by every proof that counts of an open claim, and by the tree of an established one, so an
+  established claim has its tree's `assumes` and nothing open. Each open claim has an attempt for
+  every proof of it that counts, which is `missing` exactly its open uses.
+- Those lists hide nothing. An established claim follows from its listed assumptions alone. If
+  proving some more claims outright would establish an open one, then those of them on its list
+  would do, with only its listed assumptions.
+- A claim that can be proved with no assumptions is shown with none. An assumption that follows from
+  the others is never listed, unless it's on a cycle of proofs that count.
+- The ranking has each open claim once, highest count first, and then by id. Each count is exactly
+  the number of open goals that would follow if a proof of that claim, needing nothing else, were
+  accepted, and `/unlocks` lists exactly those goals.
+- A proof's `version` is the same as before exactly when it hasn't been reviewed, and none of its
+  claims has been reworded. That relies on the database's rules below, that a proof keeps its claims
+  and no count falls. The review route only saves a verdict that gives the version which it has just
+  read, and never for a withdrawn proof (src/reviews.stet).
+- The tests of roles in src/access.stet only let a reviewer or a lead review, and not the author.
+  They only let a lead declare things or choose members, and its author or a lead withdraw a proof.
+  That each route calls the right one, with the real author, is only tested.
 
-**Checked by the database on every write:** an accepted proof's latest review is an acceptance by
-someone other than its author, a wording is never edited, a revision never falls, and a project has
-a lead.
+The proofs stop at the SQL, and at the JSON. They don't cover which rows are loaded or saved, which
+goals are on a page, the ranking's `limit`, or the titles and revisions that are shown beside ids.
 
-**Only tested:** saving and loading rows, which includes recording revisions; roles, and keeping
-projects apart; races and retries; the lists of what's assumed and what remains; the ids from
-`/unlocks`; the order of ties; and that a tree has no spare steps. src/model.tests runs generated
-histories on the server and on a plain model, and accepts each ranked lemma to see that its count
-comes true. test/largest.py runs the built server at its quotas, and needs `psql`.
+### Checked by the database on every write
+These are checked at run time, for any route's or other program's insert, update or delete
+(src/database.stet). A review from before versions were saved was given the one that its proof recorded.
+- A review is by someone who's then a reviewer or a lead, and its version is that of the wordings as
+  they are when it commits.
+- A reviewed proof has the verdict of its latest review, unless it's withdrawn, and the revisions that
+  were current for that review. An accepted proof's reviewer isn't its author.
+- A withdrawal is final. A proof keeps its argument, its author and all of its claims, and its
+  revisions and its count of reviews never fall.
+- No proof or assumption names a wording that doesn't exist yet, and the update that rewords a claim
+  can't carry its assumption along.
+- A claim is at its latest wording, so its revision never falls. Wordings and reviews are never
+  edited, and they and proofs are never deleted.
+- A project has a lead.
+
+### Only tested
+- **Saving and loading rows, and the replies.** src/model.tests runs generated histories in two
+  projects, on the server and on a plain model. It compares claims, proofs' statuses and versions,
+  trees, `/remaining` and `/goals`, and accepts each ranked lemma to see that its count comes true.
+- **Roles, and keeping projects apart.** src/access.tests tries every project's route as each role
+  and as an outsider. It also runs a scene with and without a project's contents, and compares all
+  that an outsider is sent. Nothing in the database says that only a lead declares things.
+- **Races and retries.** src/races.tests slides a review past a rewording, a withdrawal, another
+  review and a demotion, and an assumption past a rewording, at 101 offsets each. That's on one
+  simulated server, and not on several copies.
+- **The quotas.** test/largest.py runs the built server at them, and needs `psql`.
