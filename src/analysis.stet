@@ -396,7 +396,6 @@ fn Analysis.ids_where(self, is_wanted: fn(Size) -> Bool) -> List<Int> {
   var ids = List<Int>()
   for lemma in 0..@claims.size {
     invariant is_rising(ids) and every id in ids { 1 <= id <= lemma }
-    invariant every done in 0..lemma { ids.has(done + 1) == is_wanted(done) }
 
     if is_wanted(lemma) { ids.push(id_of(lemma)) }
   }

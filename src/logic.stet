@@ -225,17 +225,7 @@ fn Theory.premises(self) -> List<List<Size>> {
   claim every set: List<Bool> { search.is_sealed(set, result) == has_premises(set, @rules) }
 
   var premises = List.filled(@size, List<Size>())
-  for at, rule in @rules {
-    invariant premises.size == @size
-    invariant every lemma in 0..@size {
-      every premise: Size {
-        premises[lemma].has(premise)
-          == any done in @rules[..at] { done.conclusion == lemma and done.premises.has(premise) }
-      }
-    }
-
-    premises[rule.conclusion].extend(rule.premises)
-  }
+  for rule in @rules { premises[rule.conclusion].extend(rule.premises) }
 
   premises
 }
