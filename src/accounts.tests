@@ -22,3 +22,10 @@ test "an account's name has one spelling" {
     }
   })
 }
+
+test "the admin's own token is a setting, so no call can seem to replace it" {
+  with_server(() => {
+    refusal = admin().post("/accounts/admin/token", "")
+    expect refusal.status() == 409 and refusal.text_at("code") == "admin_token"
+  })
+}
