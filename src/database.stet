@@ -226,5 +226,16 @@ pub Migrations is db.Schema {
     db_rules.on_delete("proof_is_kept", "proof", "false"),
     db_rules.on_delete("premise_is_kept", "premise", "false"),
     db_rules.on_delete("review_is_kept", "review", "false"),
+
+    // ## An account has one token, and the admin's is a setting
+
+    db.step(
+      "check_admin_token",
+      """
+        update account set token_hash = null where name = 'admin';
+        alter table account add constraint admin_has_no_stored_token
+          check (name <> 'admin' or token_hash is null)
+        """,
+    ),
   ]
 }

@@ -161,3 +161,16 @@ test "reviews from before versions were saved keep their effect" {
     expect test_db.rows("select decision from proof") == [[some("accepted")]]
   })
 }
+
+test "no token is stored for the admin, and one from an older build is dropped" {
+  old_rows: List<Sql> = [
+    "update account set token_hash = 'old'; insert into account values ('ann', 'hers')",
+  ]
+
+  test_db.run(main.main, Migrations.steps[..13], inserts: old_rows, () => {
+    expect test_db.rows("select name from account where token_hash is not null") == [[some("ann")]]
+    expect_refused("admin_has_no_stored_token", [
+      "update account set token_hash = 'new' where name = 'admin'",
+    ])
+  })
+}
