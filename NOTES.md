@@ -32,7 +32,7 @@ SPEC.md is a short brief. These are the choices that its owner is likeliest to w
 - A project always has a lead. A change that would leave it none gets 409.
 - A lead may add any account to a project, without asking its owner.
 - What a member proposed or accepted still counts after they're removed or demoted.
-- The admin sees no project that they aren't in, but can issue a token for any account.
+- The admin sees no project that they aren't in, but can issue a token for any other account.
 - Claims, wordings, proofs and reviews are never deleted. The database refuses a `delete` of one.
 - Changing a title, or sending the same statement again, suspends nothing.
 - A proof's argument and the claims that it names never change. It may use its own conclusion, which

@@ -46,7 +46,7 @@ api $ann GET $p/goals              # open again, since the proof is suspended
 
 | Route | Who | What it does |
 |-|-|-|
-| `POST /accounts/:name/token` | admin | Adds the account if it's new, and replaces its token |
+| `POST /accounts/:name/token` | admin | Adds the account if it's new, and replaces its token. For `admin` it gets 409: change ADMIN_TOKEN and restart instead |
 | `POST /projects` `{title}` | any account | Starts a project, with the caller as its lead |
 | `GET /projects` | any account | The caller's projects |
 | `GET /healthz` | anyone | Whether the server is ready |
@@ -134,6 +134,7 @@ These are checked at run time, for any route's or other program's insert, update
 - A claim is at its latest wording, so its revision never falls. Wordings and reviews are never
   edited, and they and proofs are never deleted.
 - A project has a lead.
+- No token is stored for the admin, so only ADMIN_TOKEN signs in as them.
 
 ### Only tested
 - **Saving and loading rows, and the replies.** src/model.tests runs generated histories in two

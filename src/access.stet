@@ -17,7 +17,7 @@ import server/verbs
 // A caller's id is their account's name. The one member of staff is the admin, whose account the
 // first migration adds.
 
-const admin_name: Str = "admin"
+pub const admin_name: Str = "admin"
 const user_rank = 0
 pub const admin_rank = 1
 

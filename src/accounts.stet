@@ -19,6 +19,10 @@ fn is_account_name(name: Str) -> Bool {
 // Adds the account if it's new. Otherwise its last token stops working.
 fn issue_token(admin: Staff<Text>, edit tx: Tx, name: Str) -> http.Response {
   error.check(is_account_name(name), "a name is 1 to 40 of a-z, 0-9, - and _", code: "bad_name")
+  if name == access.admin_name {
+    fail error.conflict("to replace the admin's token, change ADMIN_TOKEN", code: "admin_token")
+  }
+
   token = auth.new_token()
   tx.execute("""
     insert into {access.accounts_for_admin(admin)} (name, token_hash) values ({name}, {token.hash})
