@@ -92,6 +92,22 @@ test "a review is a reviewer's, and of the wordings as they are when it's saved"
   })
 }
 
+// The rules take a count of 0 to mean that a proof has had no review.
+test "a proof has no verdict without a review that it counts" {
+  with_server(() => {
+    team = new_team()
+    _ = team.propose(team.add_claim("a"), [])
+    expect_refused("review_is_counted", [
+      """
+        insert into review (project, proof_id, number, version, verdict, reviewer, comment)
+        select project, id, 0, 99, 'accepted', 'team-reviewer', '' from proof
+        """,
+      "update proof set decision = 'accepted'",
+    ])
+    expect_refused("verdict_has_a_review", ["update proof set decision = 'rejected'"])
+  })
+}
+
 test "a withdrawal is final, even of a proof that was accepted" {
   with_server(() => {
     team = team_with_accepted_proof()
