@@ -126,7 +126,8 @@ These are checked at run time, for any route's or other program's insert, update
 - A review is by someone who's then a reviewer or a lead, and its version is that of the wordings as
   they are when it commits.
 - A reviewed proof has the verdict of its latest review, unless it's withdrawn, and the revisions that
-  were current for that review. An accepted proof's reviewer isn't its author.
+  were current for that review. Any other has no verdict. An accepted proof's reviewer isn't its
+  author.
 - A withdrawal is final. A proof keeps its argument, its author and all of its claims, and its
   revisions and its count of reviews never fall.
 - No proof or assumption names a wording that doesn't exist yet, and the update that rewords a claim

@@ -237,5 +237,19 @@ pub Migrations is db.Schema {
           check (name <> 'admin' or token_hash is null)
         """,
     ),
+
+    // ## A count of 0 reviews, which `proof_is_as_reviewed` lets off, means that there's no verdict
+
+    db.step(
+      "check_review_number",
+      "alter table review add constraint review_is_counted check (number >= 1)",
+    ),
+    db.step(
+      "check_unreviewed_proof",
+      """
+        alter table proof add constraint verdict_has_a_review
+          check (review_count >= 1 or decision in ('proposed', 'withdrawn'))
+        """,
+    ),
   ]
 }
