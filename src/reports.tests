@@ -31,6 +31,33 @@ test "a tree goes down to assumptions, and takes another proof when one is suspe
   })
 }
 
+test "an unfinished proof of an axiom doesn't bring back an assumption that's been proved" {
+  with_server(() => {
+    team = new_team()
+    (axiom, lemma, idea) =
+      (team.add_claim("axiom"), team.add_claim("lemma"), team.add_claim("idea"))
+    goal = team.add_goal("goal")
+    for id in [axiom, lemma] { team.assume(id) }
+    _ = (team.add_accepted(goal, [lemma]), team.add_accepted(lemma, [axiom]))
+    expect team.get("/goals").json_at("items.0.assumes") == json.encode([axiom])
+
+    _ = team.add_accepted(axiom, [lemma, idea])
+    expect team.get("/goals").json_at("items.0.assumes") == json.encode([axiom])
+  })
+}
+
+test "two equivalent assumptions are both dropped once one of them is proved" {
+  with_server(() => {
+    team = new_team()
+    (a, b, axiom) = (team.add_claim("a"), team.add_claim("b"), team.add_claim("axiom"))
+    for id in [a, b, axiom] { team.assume(id) }
+    _ = (team.add_accepted(a, [b]), team.add_accepted(b, [a]), team.add_accepted(a, [axiom]))
+    for id in [a, b] {
+      expect team.get("/claims/{id}/tree").json_at("assumes") == json.encode([axiom])
+    }
+  })
+}
+
 test "a goal shows what each of its accepted proofs still lacks, and what it assumes" {
   with_server(() => {
     team = new_team()
