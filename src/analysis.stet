@@ -115,7 +115,7 @@ pub proof fn Analysis.assumes_fairly(self, id: Int, listed: [Int]) {
     @claims[each - 1].assumed_revision == @claims[each - 1].revision
   }
 
-  // None has been proved from the other assumptions, unless a cycle goes through it.
+  // None has been proved from other assumptions that don't rest on it in turn.
   claim every each in listed { not logic.is_discharged(each - 1, @theory) }
 
   // A claim that can be proved with no assumptions is shown with none.

@@ -73,10 +73,20 @@ pub spec fn is_on_cycle(lemma: Int, theory: Theory) -> Bool {
   }
 }
 
-// It's been proved from the other assumptions, and no cycle goes through it.
+// The rules that lack nothing.
+pub spec fn finished(theory: Theory) -> [Rule] {
+  theory.rules.filter(rule => {
+    every premise in rule.premises { follows(premise, theory.rules, theory.assumptions) }
+  })
+}
+
+// It's been proved from other assumptions, none of which has a finished proof that rests on it.
 pub spec fn is_discharged(lemma: Int, theory: Theory) -> Bool {
-  follows(lemma, theory.rules, theory.assumptions.filter(other => other != lemma))
-    and not is_on_cycle(lemma, theory)
+  follows(
+    lemma,
+    theory.rules,
+    theory.assumptions.filter(other => not rests_on(other, lemma, finished(theory))),
+  )
 }
 
 // ## Working it out

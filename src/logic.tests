@@ -62,6 +62,19 @@ test "of two assumptions that prove each other, one is still relied on" {
   expect Theory.new(2, rules, [0, 1]).closure().steps.count(step => step.rule is none) == 1
 }
 
+test "an unfinished rule changes no step" (rules: List<SmallRule>, assumed: Set<Lemma>) {
+  known = slowly_established(rules, assumed.keys())
+  finished = rules.filter(small => small.premises.all(premise => known.has(premise)))
+  (with_all, with_finished) =
+    (theory_of(rules, assumed.keys()), theory_of(finished, assumed.keys()))
+  expect reasons(with_all) == reasons(with_finished)
+}
+
+// Each established lemma, with the premises of its step, or none if that assumes it.
+fn reasons(theory: Theory) -> List<(Size, List<Size>?)> {
+  theory.closure().steps.map(step => (step.lemma, step.rule.map(at => theory.rules[at].premises)))
+}
+
 test "a tree is complete, and has nothing to spare" (
   rules: List<SmallRule>,
   assumptions: Premises,
