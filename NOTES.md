@@ -42,5 +42,6 @@ SPEC.md is a short brief. These are the choices that its owner is likeliest to w
 - A proposed proof is suspended by a rewording too. A rejected or withdrawn one keeps its status.
 - Only accepted proofs count toward what remains and toward unlocks.
 - A claim that can be proved with no assumptions gets a tree with none. An assumption that's been
-  proved from the others isn't listed as assumed, though it may be where accepted proofs form a
-  cycle through it. Apart from that, a tree needn't be the smallest, or assume the least.
+  proved from others isn't listed as assumed, unless one of those has been proved with its help.
+  Apart from that, a tree needn't be the smallest, or assume the least.
+- A proof that's still missing something changes no tree.

@@ -105,7 +105,8 @@ claims are in src/analysis.stet and src/standing.stet, and rest on src/logic.ste
   proving some more claims outright would establish an open one, then those of them on its list
   would do, with only its listed assumptions.
 - A claim that can be proved with no assumptions is shown with none. An assumption that follows from
-  the others is never listed, unless it's on a cycle of proofs that count.
+  other assumptions is never listed, unless one of those rests on it in turn, by proofs that count and
+  are missing nothing.
 - The ranking has each open claim once, highest count first, and then by id. Each count is exactly
   the number of open goals that would follow if a proof of that claim, needing nothing else, were
   accepted, and `/unlocks` lists exactly those goals.

@@ -67,12 +67,6 @@ pub spec fn rests_on(top: Int, lemma: Int, rules: [Rule]) -> Bool {
   }
 }
 
-pub spec fn is_on_cycle(lemma: Int, theory: Theory) -> Bool {
-  any other in 0..theory.size {
-    other != lemma and rests_on(lemma, other, theory.rules) and rests_on(other, lemma, theory.rules)
-  }
-}
-
 // The rules that lack nothing.
 pub spec fn finished(theory: Theory) -> [Rule] {
   theory.rules.filter(rule => {
@@ -172,22 +166,11 @@ pub fn Theory.closure(self) -> Closure {
     }
   }
 
-  var closure = Closure {
-    steps: [],
-    is_established: List.filled(@size, false),
-    missing: @rules.map(rule => rule.premises.size),
-  }
-
-  var outright = List<Step>()
-  for index, rule in @rules {
-    if rule.premises.is_empty() { outright.push(Step { lemma: rule.conclusion, rule: index }) }
-  }
-
   // What needs no assumptions goes first, so that its tree has none.
-  closure.settle(self, outright, proof_only([]))
+  var closure = @unaided()
   spec unaided = closure
 
-  ordered = @deepest_first(@assumptions)
+  ordered = @deepest_first(closure)
   for at, lemma in ordered {
     invariant every done in ordered[..at] { has(closure.is_established, done) }
 
@@ -208,34 +191,66 @@ pub fn Theory.closure(self) -> Closure {
   closure
 }
 
-// Puts each lemma after those that its rules rest on, as far as cycles allow. Granted in this
-// order, an assumption that has since been proved from the others gets a rule, and isn't relied on.
-fn Theory.deepest_first(self, lemmas: [Size]) -> List<Size> {
-  proved require every lemma in lemmas { lemma < @size }
-  claim is_permutation(result, lemmas)
-  claim every at, lemma in result {
-    is_on_cycle(lemma, self)
-      or every later in result[at..] { later == lemma or not rests_on(lemma, later, @rules) }
+// Returns all that's established with no assumptions.
+fn Theory.unaided(self) -> Closure {
+  claim result.solves(self, [])
+
+  var closure = Closure {
+    steps: [],
+    is_established: List.filled(@size, false),
+    missing: @rules.map(rule => rule.premises.size),
   }
 
-  places = search.postorder(@premises(), lemmas)
-  lemmas.sorted_by(lemma => places[lemma] else panic("the search places each start"))
+  var outright = List<Step>()
+  for index, rule in @rules {
+    if rule.premises.is_empty() { outright.push(Step { lemma: rule.conclusion, rule: index }) }
+  }
+
+  closure.settle(self, outright, proof_only([]))
+  closure
 }
 
-// Returns a graph from each lemma to the premises of all of its rules.
-fn Theory.premises(self) -> List<List<Size>> {
-  claim result.size == @size and search.is_graph(result)
-  claim every lemma in 0..@size {
-    every premise: Size {
-      result[lemma].has(premise)
-        == any rule in @rules { rule.conclusion == lemma and rule.premises.has(premise) }
+// Puts each assumption after those that its finished rules rest on, unless they rest on it too.
+// Granted in this order, one that has since been proved gets a rule, and isn't relied on.
+fn Theory.deepest_first(self, unaided: Closure) -> List<Size> {
+  proved require unaided.solves(self, [])
+  claim is_permutation(result, @assumptions)
+  claim every at, lemma in result {
+    every later in result[at..] {
+      if rests_on(lemma, later, finished(self)) { rests_on(later, lemma, finished(self)) }
     }
   }
 
-  claim every set: List<Bool> { search.is_sealed(set, result) == has_premises(set, @rules) }
+  places = search.deepest_first(premises_of(@size, @finished_rules(unaided)))
+  @assumptions.sorted_by(lemma => places[lemma])
+}
 
-  var premises = List.filled(@size, List<Size>())
-  for rule in @rules { premises[rule.conclusion].extend(rule.premises) }
+fn Theory.finished_rules(self, unaided: Closure) -> List<Rule> {
+  proved require unaided.solves(self, [])
+  claim result == finished(self)
+
+  // The order in which they're granted makes no difference to what's established.
+  var all = copy unaided
+  all.settle(self, @assumptions.map(lemma => Step { lemma, rule: none }), proof_only(@assumptions))
+  proof solution_is_exact(all, self, @assumptions)
+  @rules.filter(rule => rule.premises.all(premise => all.is_established[premise]))
+}
+
+// Returns a graph from each lemma to the premises of all of its rules.
+fn premises_of(size: Size, rules: [Rule]) -> List<List<Size>> {
+  proved require are_below(size, rules, [])
+  claim result.size == size and search.is_graph(result)
+  claim every lemma in 0..size {
+    every premise: Size {
+      result[lemma].has(premise)
+        == any rule in rules { rule.conclusion == lemma and rule.premises.has(premise) }
+    }
+  }
+
+  claim every set: List<Bool> { search.is_sealed(set, result) == has_premises(set, rules) }
+
+  var premises = List.filled(size, List<Size>())
+  for rule in rules { premises[rule.conclusion].extend(rule.premises) }
 
   premises
 }
@@ -438,7 +453,7 @@ pub fn Closure.dependencies(self, theory: Theory) -> List<List<Size>> {
   claim result.size == theory.size and search.is_graph(result)
   claim every set: List<Bool> { search.is_sealed(set, result) == @has_needs(theory, set) }
 
-  var premises = theory.premises()
+  var premises = premises_of(theory.size, theory.rules)
   for step in @steps { premises[step.lemma] = theory.uses_of(step) }
 
   proof edges_are_the_needs(self, theory, premises)

@@ -27,17 +27,102 @@ pub spec fn reaches(edges: [List<Size>], from: Int, to: Int) -> Bool {
   }
 }
 
-// An edge from a node to itself doesn't count.
-pub spec fn is_on_cycle(edges: [List<Size>], node: Int) -> Bool {
-  any other in 0..edges.size {
-    other != node and reaches(edges, node, other) and reaches(edges, other, node)
+// There's a path from `top` to the node, and none back.
+pub spec fn is_above(edges: [List<Size>], top: Int, node: Int) -> Bool {
+  reaches(edges, top, node) and not reaches(edges, node, top)
+}
+
+// Returns a place for each node, which is lower than those of the nodes above it. This is
+// Kosaraju's order: the first search finds starts from which the second takes a cycle at a time.
+pub fn deepest_first(edges: [List<Size>]) -> List<Size> {
+  proved require is_graph(edges)
+  claim result.size == edges.size
+  claim every top in 0..edges.size {
+    every node in 0..edges.size {
+      if is_above(edges, top, node) { result[node] < result[top] }
+    }
+  }
+
+  nodes = List.filled_by(edges.size, node => Size(node))
+  backward = turned_around(edges)
+  backward_places = postorder(backward, nodes.reversed())
+  starts = nodes.sorted_by(node => -place_of(backward_places, node))
+  places = postorder(edges, starts)
+
+  proof paths_turn_around(edges, backward)
+  prove every top in 0..edges.size {
+    every node in 0..edges.size {
+      if is_above(edges, top, node) { is_before(places, node, top) }
+    }
+  } by {
+    lower_is_reached_first(edges, backward, backward_places, starts, places, top, node)
+  }
+
+  nodes.map(node => place_of(places, node))
+}
+
+fn place_of(places: [Size?], node: Size) -> Size {
+  places[node] else panic("every node is a start")
+}
+
+fn turned_around(edges: [List<Size>]) -> List<List<Size>> {
+  proved require is_graph(edges)
+  claim is_turned_around(edges, result)
+
+  var sources = List.filled(edges.size, List<Size>())
+  for node, targets in edges {
+    for at, target in targets {
+      invariant every to, listed in sources {
+        every from in 0..edges.size {
+          listed.has(from)
+            == if from == node {
+              targets[..at].has(to)
+            } else {
+              from < node and edges[from].has(to)
+            }
+        }
+      }
+
+      sources[target].push(node)
+    }
+  }
+
+  sources
+}
+
+pub spec fn is_reached(edges: [List<Size>], starts: [Size], node: Int) -> Bool {
+  any start in starts { reaches(edges, start, node) }
+}
+
+// The node has a place, and the other has a later one or none.
+pub spec fn is_before(places: [Size?], node: Int, other: Int) -> Bool {
+  0 <= node < places.size
+    and 0 <= other < places.size
+    and places[node] is some(place)
+    and (places[other] else place + 1) > place
+}
+
+// What these starts reach is placed before anything else.
+pub spec fn goes_first(places: [Size?], edges: [List<Size>], starts: [Size]) -> Bool {
+  every node in 0..edges.size {
+    every other in 0..edges.size {
+      if is_reached(edges, starts, node) and not is_reached(edges, starts, other) {
+        is_before(places, node, other)
+      }
+    }
   }
 }
 
-// Every other node that this one reaches has a lower place.
-pub spec fn is_placed_last(places: [Size?], edges: [List<Size>], node: Int, place: Int) -> Bool {
-  every other, found in places {
-    if other != node and reaches(edges, node, other) { found is some(lower) and lower < place }
+// Whatever is above a placed node reaches one that's placed later, or never.
+pub spec fn is_outlasted_from_above(places: [Size?], edges: [List<Size>]) -> Bool {
+  every node, place in places {
+    every top in 0..edges.size {
+      if place is not none and is_above(edges, top, node) {
+        any other in 0..edges.size {
+          reaches(edges, top, other) and is_before(places, node, other)
+        }
+      }
+    }
   }
 }
 
@@ -45,15 +130,10 @@ pub spec fn is_placed_last(places: [Size?], edges: [List<Size>], node: Int, plac
 pub fn postorder(edges: [List<Size>], starts: [Size]) -> List<Size?> {
   proved require is_graph(edges) and every start in starts { start < edges.size }
   claim result.size == edges.size
-  claim every node, place in result {
-    (place is not none) == any start in starts { reaches(edges, start, node) }
-  }
+  claim every node, place in result { (place is not none) == is_reached(edges, starts, node) }
 
-  claim every node, found in result {
-    if found is some(place) and not is_on_cycle(edges, node) {
-      is_placed_last(result, edges, node, place)
-    }
-  }
+  claim every count in 0..=starts.size { goes_first(result, edges, starts[..count]) }
+  claim is_outlasted_from_above(result, edges)
 
   var search = Search {
     is_seen: List.filled(edges.size, false),
@@ -64,19 +144,22 @@ pub fn postorder(edges: [List<Size>], starts: [Size]) -> List<Size?> {
   }
 
   for at, start in starts {
-    invariant search.is_valid(edges, starts) and search.path.is_empty()
+    invariant search.is_valid(edges, starts[..at]) and search.path.is_empty()
     invariant every done in starts[..at] { search.is_seen[done] }
+    invariant every count in 0..=at { goes_first(search.places, edges, starts[..count]) }
 
-    if not search.is_seen[start] { search.enter(edges, starts, start) }
+    spec earlier = search
+    if not search.is_seen[start] { search.enter(edges, starts[..at + 1], start) }
     while not search.path.is_empty() {
-      invariant search.is_valid(edges, starts)
+      invariant search.is_valid(edges, starts[..at + 1]) and search.carries_on(earlier)
 
-      search.advance(edges, starts)
+      search.advance(edges, starts[..at + 1])
     }
+
+    proof all_reached_is_placed(search, edges, starts[..at + 1])
   }
 
-  // No edge leads out of what's been seen, so nothing that can be reached was missed.
-  prove is_sealed(search.is_seen, edges)
+  proof all_reached_is_placed(search, edges, starts)
   search.places
 }
 
@@ -94,8 +177,9 @@ fn Search.enter(edit self, edges: [List<Size>], starts: [Size], node: Size) {
   proved require every above in @path { reaches(edges, above, node) }
   claim @is_valid(edges, starts)
   claim @is_seen == (old @is_seen).with_item_at(node, true)
-  claim @followed == old @followed
+  claim @followed == old @followed and @places == old @places and @placed == old @placed
 
+  proof unseen_is_reached_by_the_path(self, edges, starts, node)
   @is_seen[node] = true
   @path.push(node)
 }
@@ -103,7 +187,7 @@ fn Search.enter(edit self, edges: [List<Size>], starts: [Size], node: Size) {
 // Follows the next edge from the end of the path, or places that node if it has no more.
 fn Search.advance(edit self, edges: [List<Size>], starts: [Size]) {
   proved require is_graph(edges) and @is_valid(edges, starts) and not @path.is_empty()
-  claim @is_valid(edges, starts)
+  claim @is_valid(edges, starts) and @carries_on(old self)
   claim every node in 0..edges.size {
     if (old @is_seen)[node] { @is_seen[node] }
   }
@@ -113,7 +197,6 @@ fn Search.advance(edit self, edges: [List<Size>], starts: [Size]) {
     if not @is_seen[target] { @enter(edges, starts, target) }
     @followed[node] += 1
   } else {
-    proof all_beneath_is_placed(self, edges, starts, node)
     @places[node] = @placed
     @placed += 1
     @path.truncate(@path.size - 1)

@@ -18,3 +18,9 @@ test "the order is the graph library's" (arrows: List<(Node, Node)>, starts: Lis
     expect place == order.find(u32(node))
   }
 }
+
+test "a whole cycle comes after all that it leads to" {
+  // A search from 0 would place 1 before it had seen 2.
+  places = deepest_first([[1, 2], [0], []])
+  expect places[2] == 0
+}

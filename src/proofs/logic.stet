@@ -105,27 +105,38 @@ proof fn derivation_avoids(
   if count > 0 { derivation_avoids(steps, rules, granted, circle, count - 1) }
 }
 
-// A discharged lemma follows from just the assumptions that it rests on.
+// A discharged lemma follows from just the assumptions that are beneath it.
 proof fn discharged_is_established(theory: Theory, established: [Bool], lemma: Size) {
   require established.size == theory.size, lemma < theory.size
   require is_closed(established, theory.rules, [])
-  require is_on_cycle(lemma, theory) or every other in theory.assumptions {
-    other == lemma or established[other] or not rests_on(lemma, other, theory.rules)
+  require every other in theory.assumptions {
+    established[other]
+      or not rests_on(lemma, other, finished(theory))
+      or rests_on(other, lemma, finished(theory))
   }
 
   claim if is_discharged(lemma, theory) { established[lemma] }
 
   if is_discharged(lemma, theory) {
-    // Adding all that it doesn't rest on gives a closed set with every other assumption.
-    padded = range_list(0, theory.size)
-      .map(other => established[other] or not rests_on(lemma, other, theory.rules))
-    prove every rule in theory.rules {
+    // Adding all that follows and that it doesn't rest on gives a closed set with those it may use.
+    padded = range_list(0, theory.size).map(other => {
+      follows(other, theory.rules, theory.assumptions)
+        and (established[other] or not rests_on(lemma, other, finished(theory)))
+    })
+
+    prove every rule in finished(theory) {
       every premise in rule.premises {
-        if rests_on(lemma, rule.conclusion, theory.rules) { rests_on(lemma, premise, theory.rules) }
+        if rests_on(lemma, rule.conclusion, finished(theory)) {
+          rests_on(lemma, premise, finished(theory))
+        }
       }
     }
 
-    prove is_closed(padded, theory.rules, theory.assumptions.filter(other => other != lemma))
+    prove is_closed(
+      padded,
+      theory.rules,
+      theory.assumptions.filter(other => not rests_on(other, lemma, finished(theory))),
+    )
   }
 }
 
