@@ -147,5 +147,6 @@ These are checked at run time, for any route's or other program's insert, update
   that an outsider is sent. Nothing in the database says that only a lead declares things.
 - **Races and retries.** src/races.tests slides a review past a rewording, a withdrawal, another
   review and a demotion, and an assumption past a rewording, at 101 offsets each. That's on one
-  simulated server, and not on several copies.
+  simulated server. test/two_copies.py races a retry, two proofs, and a review and a rewording,
+  across two real copies.
 - **The quotas.** test/largest.py runs the built server at them, and needs `psql`.
