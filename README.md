@@ -149,4 +149,5 @@ These are checked at run time, for any route's or other program's insert, update
   review and a demotion, and an assumption past a rewording, at 101 offsets each. That's on one
   simulated server. test/two_copies.py races a retry, two proofs, and a review and a rewording,
   across two real copies.
-- **The quotas.** test/largest.py runs the built server at them, and needs `psql`.
+- **The quotas.** test/largest.py runs the built server at them, and needs `psql`. If there's
+  `valgrind`, it repeats the reads under that, as a slower machine.

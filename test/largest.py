@@ -1,16 +1,17 @@
 #!/usr/bin/env python3
 """Runs the built server on a project that's at every quota, in the shape that's slowest to rank:
 one ring of goals, so that each lemma unlocks all of them. It prints how long each request took."""
-import json, os, subprocess, time, urllib.error, urllib.request
+import contextlib, json, os, shutil, subprocess, time, urllib.error, urllib.request
 from concurrent.futures import ThreadPoolExecutor
 
 CLAIMS, PROOFS = 10_000, 25_000
 ADMIN = "the-admin-token-for-this-test"
+PORT = int(os.environ["PORT"])
 
 
-def call(token, method, path, body=None, status=200):
+def call(token, method, path, body=None, status=200, port=PORT):
     request = urllib.request.Request(
-        os.environ["URL"] + path,
+        f"http://127.0.0.1:{port}{path}",
         method=method,
         data=None if body is None else json.dumps(body).encode(),
         headers={"authorization": f"Bearer {token}", "content-type": "application/json"},
@@ -26,13 +27,34 @@ def call(token, method, path, body=None, status=200):
     return json.loads(text) if text else None
 
 
-def wait_for_server():
+def wait_for_server(port):
     for _ in range(300):
         try:
-            return urllib.request.urlopen(os.environ["URL"] + "/healthz")
+            return urllib.request.urlopen(f"http://127.0.0.1:{port}/healthz")
         except OSError:
             time.sleep(0.1)
     raise SystemExit("the server didn't start")
+
+
+@contextlib.contextmanager
+def serving(port, runner=()):
+    settings = {**os.environ, "ADMIN_TOKEN": ADMIN, "PORT": str(port)}
+    server = subprocess.Popen([*runner, os.environ["PROGRAM"]], env=settings)
+    try:
+        wait_for_server(port)
+        yield
+    finally:
+        server.terminate()
+        server.wait()
+
+
+def read_on_a_slower_machine(token, paths):
+    """Valgrind takes a few times the CPU time, so a read that's near the server's limit passes it."""
+    if not shutil.which("valgrind"):
+        return print("There's no valgrind, so the reads weren't tried on a slower machine.")
+    with serving(PORT + 1, ["valgrind", "-q", "--tool=none"]):
+        for path in paths:
+            call(token, "GET", path, port=PORT + 1)
 
 
 def run_sql(project, script):
@@ -108,6 +130,8 @@ def check():
     assert {claim["status"] for claim in call(ann, "GET", f"{at}/claims")["items"]} == {"open"}
     assert len(call(ann, "GET", f"{at}/proofs?proves=1")["items"]) == 4
     assert call(ann, "GET", f"{at}/proofs?uses=1")["items"]
+    reads = ["claims", "proofs", "claims/1/unlocks", "claims/1/remaining", "goals"]
+    read_on_a_slower_machine(ann, [f"{at}/{read}" for read in reads])
 
     call(ann, "PUT", f"{at}/assumptions/1", {"revision": 1}, 204)
     assert call(ann, "GET", f"{at}/ranking")["items"] == []
@@ -126,10 +150,5 @@ def check():
     accept(call(ann, "POST", f"{at}/proofs", body, 201)["id"])
 
 
-server = subprocess.Popen([os.environ["PROGRAM"]], env={**os.environ, "ADMIN_TOKEN": ADMIN})
-try:
-    wait_for_server()
+with serving(PORT):
     check()
-finally:
-    server.terminate()
-    server.wait()
