@@ -39,7 +39,9 @@ fn main() {
     fail config.invalid("ADMIN_TOKEN", "it's under 16 bytes, so it could be guessed")
   }
 
-  http_config = http.Config { max_body: 1 << 20, staff_role: access.admin_rank }
+  // The quotas bound a request's work. At them a page of goals or of proofs takes over 200 ms of
+  // CPU time, so a slower machine needs more than the usual limit of 250 ms.
+  http_config = http.Config { max_body: 1 << 20, cpu: 2s, staff_role: access.admin_rank }
 
   // Check the settings first, since a migration can't be undone.
   http_config.validate(host)
