@@ -131,7 +131,6 @@ pub fn postorder(edges: [List<Size>], starts: [Size]) -> List<Size?> {
   proved require is_graph(edges) and every start in starts { start < edges.size }
   claim result.size == edges.size
   claim every node, place in result { (place is not none) == is_reached(edges, starts, node) }
-
   claim every count in 0..=starts.size { goes_first(result, edges, starts[..count]) }
   claim is_outlasted_from_above(result, edges)
 
@@ -159,7 +158,6 @@ pub fn postorder(edges: [List<Size>], starts: [Size]) -> List<Size?> {
     proof all_reached_is_placed(search, edges, starts[..at + 1])
   }
 
-  proof all_reached_is_placed(search, edges, starts)
   search.places
 }
 

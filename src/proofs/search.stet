@@ -105,8 +105,6 @@ proof fn only_the_path_leads_on(
         if has(done, from) { has(done, target) }
       }
     }
-
-    prove is_sealed(done, edges) and has(done, node)
   }
 }
 
@@ -125,7 +123,6 @@ proof fn paths_turn_around(edges: [List<Size>], backward: [List<Size>]) {
     every to in 0..edges.size { reaches(edges, from, to) == reaches(backward, to, from) }
   } by {
     path_turns_around(edges, backward, from, to)
-    path_turns_around(backward, edges, to, from)
   }
 }
 
@@ -171,7 +168,8 @@ proof fn lower_is_reached_first(
   if is_above(edges, top, node)
       and starts.find_where(start => reaches(edges, start, top)) is some(at) {
     prove is_above(edges, starts[at], node)
-    prove is_above(backward, node, starts[at])
+
+    // This is the earlier start.
     prove any other in 0..edges.size {
       reaches(edges, other, node) and is_before(backward_places, starts[at], other)
     }
@@ -181,6 +179,5 @@ proof fn lower_is_reached_first(
     }
 
     prove is_reached(edges, starts[..at], node) and not is_reached(edges, starts[..at], top)
-    prove goes_first(places, edges, starts[..at])
   }
 }
