@@ -9,8 +9,24 @@ SPEC.md is a short brief. These are the choices that its owner is likeliest to w
 - **How does a suspended proof come back?** A reviewer accepts it again, against the new wording.
   Changing the wording back doesn't revive it.
 - **May a reviewer accept their own proof?** No, and nor may a lead. So a project needs two people.
-- **May any member reword any claim?** Yes, even a goal or an assumption. That can only reopen
+- **May any member reword any claim?** Yes, even a goal or an assumption. That by itself only reopens
   things, and every wording is kept with its author.
+- **May a reviewer revive a proof after rewording its claim themselves?** Yes, and that gets around
+  needing two people. They can reword a trivial claim to "0 = 1" and accept its old proof again, and
+  it's established under the old author's name. We could refuse a review from a wording's author.
+- **Should a theorem be shown with the fewest assumptions?** It isn't. If one accepted proof assumes
+  A and B, and a later one only B, its tree and its `assumes` may still have both, until the first is
+  withdrawn or rejected. Assumptions that are proved with each other's help may also be listed when
+  fewer would do. Trimming a list means working the project out again for each assumption on it.
+- **Should a title be protected as a statement is?** Trees, goals and the ranking show only titles,
+  and any member can change one with no history and no review. So a trivial claim can be shown as an
+  established "Riemann hypothesis". We could keep titles to leads, or make them part of the wording.
+- **Are all accounts trusted not to use up the service?** We suppose so. Nothing limits a caller's
+  rate, or their projects, wordings, reviews or withdrawn proofs. A page of 100 withdrawn proofs can
+  be 46 MB, and of 40 rankings of the largest project at once, most time out. One member can also
+  fill a project's 10,000 claims for good. We could add limits for each account.
+- **May a member leave a project?** Only a lead removes one, and any account can start a project and
+  add anyone to it. So an unwanted project stays in their list. We could let members remove themselves.
 - **Does an open goal count toward its own unlock count?** Yes, since proving it finishes it.
 
 ## Rules that must always hold

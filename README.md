@@ -16,7 +16,9 @@ It listens on 127.0.0.1:8080, unless you set HOST or PORT. To try it on a develo
 DATABASE_URL unset and run `kit/bin/with-database tmp/main &`.
 
 When you upgrade from a build that didn't save a review's version, stop its copies first. The database
-refuses their reviews once it's migrated, and that build won't start again.
+refuses their reviews once it's migrated, and that build won't start again. An upgrade also stops at
+`check_review_number` or `check_unreviewed_proof` if another program has saved a review numbered below
+1, or a verdict with no review. Repair those rows first.
 
 Here Ann proves a theorem from a lemma, Bo accepts that, and Ann then allows the lemma as an assumption:
 
@@ -49,7 +51,7 @@ api $ann GET $p/goals              # open again, since the proof is suspended
 | `POST /accounts/:name/token` | admin | Adds the account if it's new, and replaces its token. For `admin` it gets 409: change ADMIN_TOKEN and restart instead |
 | `POST /projects` `{title}` | any account | Starts a project, with the caller as its lead |
 | `GET /projects` | any account | The caller's projects |
-| `GET /healthz` | anyone | Whether the server is ready |
+| `GET /healthz` | anyone | Whether the server is up. It doesn't ask the database |
 
 The rest are under `/projects/:project`, where anyone but a member gets 404. A member is a
 `researcher`, a `reviewer` or a `lead`, and each role may do all that the ones before it may.
@@ -106,7 +108,7 @@ claims are in src/analysis.stet and src/standing.stet, and rest on src/logic.ste
   would do, with only its listed assumptions.
 - A claim that can be proved with no assumptions is shown with none. An assumption that follows from
   other assumptions is never listed, unless one of those rests on it in turn, by proofs that count and
-  are missing nothing.
+  are missing nothing. A list needn't be the shortest: another proof may assume less.
 - The ranking has each open claim once, highest count first, and then by id. Each count is exactly
   the number of open goals that would follow if a proof of that claim, needing nothing else, were
   accepted, and `/unlocks` lists exactly those goals.
@@ -142,6 +144,7 @@ These are checked at run time, for any route's or other program's insert, update
 - **Saving and loading rows, and the replies.** src/model.tests runs generated histories in two
   projects, on the server and on a plain model. It compares claims, proofs' statuses and versions,
   trees, `/remaining` and `/goals`, and accepts each ranked lemma to see that its count comes true.
+- **That a proof which is missing something changes no tree.** src/logic.tests tries generated ones.
 - **Roles, and keeping projects apart.** src/access.tests tries every project's route as each role
   and as an outsider. It also runs a scene with and without a project's contents, and compares all
   that an outsider is sent. Nothing in the database says that only a lead declares things.
