@@ -52,6 +52,12 @@ pub fn Team.set_role(self, by: TestClient, name: Str, role: Str) -> Reply {
   by.put("{@path}/members/{name}", json.object().put("role", role).finish())
 }
 
+pub fn Team.add_member(self, name: Str, role: Str) -> TestClient {
+  added = add_account(name)
+  expect @set_role(@lead, name, role).status() == 204
+  added
+}
+
 pub fn Team.get(self, path: Str) -> Reply { @researcher.get("{@path}{path}") }
 
 pub fn Team.add_claim(self, title: Str) -> Int {
@@ -61,15 +67,21 @@ pub fn Team.add_claim(self, title: Str) -> Int {
 
 pub fn Team.revision(self, id: Int) -> Int { @get("/claims/{id}").int_at("revision") }
 
-pub fn Team.reword_from(self, id: Int, revision: Int, statement: Str) -> Reply {
+pub fn Team.put_statement(self, by: TestClient, id: Int, revision: Int, statement: Str) -> Reply {
   body = json.object().put("revision", revision).put("statement", statement).finish()
-  @researcher.put("{@path}/claims/{id}/statement", body)
+  by.put("{@path}/claims/{id}/statement", body)
 }
 
-pub fn Team.reword(self, id: Int) {
-  revision = @revision(id)
-  expect @reword_from(id, revision, "what follows wording {revision}").status() == 200
+pub fn Team.reword_from(self, id: Int, revision: Int, statement: Str) -> Reply {
+  @put_statement(@researcher, id, revision, statement)
 }
+
+pub fn Team.reword_by(self, by: TestClient, id: Int) {
+  revision = @revision(id)
+  expect @put_statement(by, id, revision, "what follows wording {revision}").status() == 200
+}
+
+pub fn Team.reword(self, id: Int) { @reword_by(@researcher, id) }
 
 fn Team.cite(self, id: Int) -> Citation { Citation { id, revision: @revision(id) } }
 
@@ -94,9 +106,11 @@ pub fn Team.review(self, by: TestClient, id: Int, verdict: Str, version: Int) ->
   by.post("{@path}/proofs/{id}/reviews", body)
 }
 
-pub fn Team.accept(self, id: Int) {
-  expect @review(@reviewer, id, "accepted", @version(id)).status() == 201
+pub fn Team.review_now(self, by: TestClient, id: Int, verdict: Str) -> Reply {
+  @review(by, id, verdict, @version(id))
 }
+
+pub fn Team.accept(self, id: Int) { expect @review_now(@reviewer, id, "accepted").status() == 201 }
 
 pub fn Team.add_accepted(self, proves: Int, uses: [Int]) -> Int {
   id = @propose(proves, uses)

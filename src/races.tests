@@ -53,6 +53,24 @@ test "a verdict never lands on a wording that came in meanwhile" {
   })
 }
 
+// The reviewer sends the version that their own rewording will give the proof.
+test "a reviewer can't slip an acceptance in with their own rewording" {
+  set_time_limit(5m)
+  expect_endings((403, 200), (409, 200), (team, head_start) => {
+    a = team.add_claim("a")
+    id = team.propose(a, [])
+    version = team.version(id) + 1
+    statuses = race(
+      head_start,
+      () => team.review(team.reviewer, id, "accepted", version),
+      () => team.put_statement(team.reviewer, a, 1, "0 = 1"),
+    )
+
+    expect team.proof_status(id) == "suspended"
+    statuses
+  })
+}
+
 test "an acceptance never undoes a withdrawal" {
   set_time_limit(5m)
   expect_endings((201, 204), (409, 204), (team, head_start) => {

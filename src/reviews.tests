@@ -1,9 +1,10 @@
+import json
 import keys
 import tasks
 import server/db
-import server/scenarios
+import server/scenarios { Reply }
 import server/test_db
-import ./helpers { new_team, with_server }
+import ./helpers { Team, new_team, with_server }
 
 with scenarios
 with Keys, keys.KeyChecks = helpers.server_keys()
@@ -86,5 +87,125 @@ test "an acceptance that races a rewording never counts for the new wording" {
 
     expect statuses == [200, 201] or statuses == [200, 409]
     expect team.proof_status(id) == "suspended"
+  })
+}
+
+// ## Accepting one's own wording
+
+// The researcher proves claim 1 by proof 1. The reviewer accepts that, and then rewords the claim.
+fn team_after_rewording() -> Team {
+  team = new_team()
+  body = `{"title":"Easy","statement":"1 = 1"}`
+  _ = team.add_accepted(team.researcher.post("{team.path}/claims", body).int_at("id"), [])
+  expect team.put_statement(team.reviewer, 1, 1, "0 = 1").status() == 200
+  team
+}
+
+fn expect_own_wording(reply: Reply, claim_id: Int) {
+  expect reply.status() == 403 and reply.text_at("code") == "own_wording"
+  expect reply.text_at("error").contains("claim {claim_id} ")
+}
+
+test "whoever rewords a claim can't revive its proof, but another reviewer can" {
+  with_server(() => {
+    team = team_after_rewording()
+    before = team.get("/proofs/1").body
+    expect_own_wording(team.review_now(team.reviewer, 1, "accepted"), 1)
+    expect team.get("/proofs/1").body == before and team.proof_status(1) == "suspended"
+    expect team.get("/proofs/1/reviews").int_at("items.size") == 1 and not team.is_established(1)
+
+    expect team.review_now(team.add_member("rex", "reviewer"), 1, "accepted").status() == 201
+    expect team.is_established(1)
+  })
+}
+
+test "no review in between lets a wording's writer accept" {
+  with_server(() => {
+    team = team_after_rewording()
+    rex = team.add_member("rex", "reviewer")
+    for (by, verdict) in [(team.reviewer, "rejected"), (rex, "rejected"), (rex, "accepted")] {
+      expect team.review_now(by, 1, verdict).status() == 201
+      expect_own_wording(team.review_now(team.reviewer, 1, "accepted"), 1)
+      expect team.is_established(1) == (verdict == "accepted")
+    }
+  })
+}
+
+test "a lead who rewords a premise can't give a proof its first acceptance" {
+  with_server(() => {
+    team = new_team()
+    id = team.propose(team.add_claim("a"), [team.add_claim("b")])
+    team.reword_by(team.lead, 2)
+    expect_own_wording(team.review_now(team.lead, id, "accepted"), 2)
+    team.accept(id)
+    expect_own_wording(team.review_now(team.lead, id, "accepted"), 2)
+  })
+}
+
+test "a wording that a proof was proposed for doesn't bar its writer" {
+  with_server(() => {
+    team = team_after_rewording()
+    expect team.add_accepted(1, []) == 2 and team.is_established(1)
+    expect_own_wording(team.review_now(team.reviewer, 1, "accepted"), 1)
+    _ = team.add_accepted(team.add_claim("b"), [1])
+  })
+}
+
+test "only the present wording bars its writer, and sending it again isn't writing it" {
+  with_server(() => {
+    team = team_after_rewording()
+    expect team.reword_from(1, 2, "2 = 2").status() == 200
+    team.accept(1)
+    expect team.is_established(1)
+    expect team.put_statement(team.reviewer, 1, 3, "2 = 2").int_at("revision") == 3
+    team.accept(1)
+  })
+}
+
+test "the bar isn't lifted by another's resending the wording, or by changing it back" {
+  with_server(() => {
+    team = team_after_rewording()
+    expect team.reword_from(1, 2, "0 = 1").int_at("revision") == 2
+    expect_own_wording(team.review_now(team.reviewer, 1, "accepted"), 1)
+    expect team.put_statement(team.reviewer, 1, 2, "1 = 1").int_at("revision") == 3
+    expect_own_wording(team.review_now(team.reviewer, 1, "accepted"), 1)
+  })
+}
+
+test "the refusal names the lowest claim that bars the reviewer" {
+  with_server(() => {
+    team = new_team()
+    for title in ["a", "b", "c", "d"] { _ = team.add_claim(title) }
+    id = team.propose(3, [4, 2, 1])
+    team.reword(1)
+    for reworded in [4, 3, 2] {
+      team.reword_by(team.reviewer, reworded)
+      expect_own_wording(team.review_now(team.reviewer, id, "accepted"), reworded)
+    }
+  })
+}
+
+test "every other refusal comes before the one for a wording" {
+  with_server(() => {
+    team = team_after_rewording()
+    version = team.version(1)
+    expect team.review(team.reviewer, 1, "accepted", version - 1).text_at("code") == "changed"
+    for comment in ["a".repeat(20_001), "a\0b"] {
+      body =
+        json.object().put("verdict", "accepted").put("version", version).put("comment", comment)
+      expect team.reviewer.post("{team.path}/proofs/1/reviews", body.finish()).status() == 400
+    }
+
+    own = team.reviewer.post("{team.path}/proofs", team.proof_body(1, [])).int_at("id")
+    team.reword_by(team.reviewer, 1)
+    expect team.review_now(team.reviewer, own, "accepted").text_at("code") == "own_proof"
+
+    expect team.researcher.delete("{team.path}/proofs/1").status() == 204
+    expect team.review_now(team.reviewer, 1, "accepted").text_at("code") == "withdrawn"
+
+    id = team.propose(1, [])
+    team.reword_by(team.reviewer, 1)
+    expect team.set_role(team.lead, "team-reviewer", "researcher").status() == 204
+    expect team.review_now(team.reviewer, id, "accepted").contains("takes the role of reviewer")
   })
 }
