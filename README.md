@@ -15,10 +15,11 @@ Build it with `stet build`. It needs Postgres 14 or later, and creates its own t
 It listens on 127.0.0.1:8080, unless you set HOST or PORT. To try it on a development database, leave
 DATABASE_URL unset and run `kit/bin/with-database tmp/main &`.
 
-When you upgrade from a build that didn't save a review's version, stop its copies first. The database
-refuses their reviews once it's migrated, and that build won't start again. An upgrade also stops at
-`check_review_number` or `check_unreviewed_proof` if another program has saved a review numbered below
-1, or a verdict with no review. Repair those rows first.
+When you upgrade from a build that didn't save the revisions that a proof was proposed for, stop its
+copies first. The database refuses their proofs once it's migrated, and that build won't start again.
+The upgrade took 3 s for a project at the quotas. It stops at `check_review_number` or
+`check_unreviewed_proof` if another program has saved a review numbered below 1, or a verdict with no
+review. Repair those rows first.
 
 Here Ann proves a theorem from a lemma, Bo accepts that, and Ann then allows the lemma as an assumption:
 
@@ -131,8 +132,8 @@ These are checked at run time, for any route's or other program's insert, update
 - A reviewed proof has the verdict of its latest review, unless it's withdrawn, and the revisions that
   were current for that review. Any other has no verdict. An accepted proof's reviewer isn't its
   author.
-- A withdrawal is final. A proof keeps its argument, its author and all of its claims, and its
-  revisions and its count of reviews never fall.
+- A withdrawal is final. A proof keeps its argument, its author, all of its claims and the revisions
+  that it was proposed for. The revisions that it records and its count of reviews never fall.
 - No proof or assumption names a wording that doesn't exist yet, and the update that rewords a claim
   can't carry its assumption along.
 - A claim is at its latest wording, so its revision never falls. Wordings and reviews are never

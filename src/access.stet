@@ -147,14 +147,14 @@ pub fn claims_for_lead(member: Member) -> sql.Writable<Claims> {
 pub fn wordings(member: Member) -> sql.Writable<Wordings> { Wordings.writable(member.project) }
 
 // ## Proofs
-// What a proof argues and which claims it names never change.
+// What a proof argues, and which wordings it was proposed for, never change.
 
 pub type Proofs {}
 
 Proofs is tables.OfTenant {
   name = "proof"
   tenant_column = "project"
-  fixed = ["claim_id", "use_count", "argument", "author"]
+  fixed = ["claim_id", "proposed_revision", "use_count", "argument", "author"]
 }
 
 pub type Premises {}
@@ -162,7 +162,7 @@ pub type Premises {}
 Premises is tables.OfTenant {
   name = "premise"
   tenant_column = "project"
-  fixed = ["proof_id", "claim_id"]
+  fixed = ["proof_id", "claim_id", "proposed_revision"]
 }
 
 pub fn proofs(member: Member) -> sql.Rows<Proofs> { Proofs.readable(member.project) }

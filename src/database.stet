@@ -251,5 +251,40 @@ pub Migrations is db.Schema {
           check (review_count >= 1 or decision in ('proposed', 'withdrawn'))
         """,
     ),
+
+    // ## A proof keeps the revisions that its author cited, which no review moves
+
+    // An older proof is given those that it records now. A table can't be altered while the rules
+    // are waiting to check its rows, so `set constraints` has them do that first.
+    db.step(
+      "add_proof_proposed_revision",
+      """
+        alter table proof add proposed_revision bigint;
+        update proof set proposed_revision = revision;
+        set constraints all immediate;
+        alter table proof alter proposed_revision set not null,
+          add constraint proof_cited_a_wording check (proposed_revision between 1 and revision)
+        """,
+    ).block_rollback(),
+    db.step(
+      "add_premise_proposed_revision",
+      """
+        alter table premise add proposed_revision bigint;
+        update premise set proposed_revision = revision;
+        set constraints all immediate;
+        alter table premise alter proposed_revision set not null,
+          add constraint premise_cited_a_wording check (proposed_revision between 1 and revision)
+        """,
+    ),
+    db_rules.on_update(
+      "proof_citation_is_final",
+      "proof",
+      "new.proposed_revision = old.proposed_revision",
+    ),
+    db_rules.on_update(
+      "premise_citation_is_final",
+      "premise",
+      "new.proposed_revision = old.proposed_revision",
+    ),
   ]
 }

@@ -137,11 +137,11 @@ test "a proof keeps its argument, its claims and its reviews" {
       ("premise_only_moves_forward", "update premise set claim_id = 1"),
       (
         "proof_has_its_premises",
-        "insert into premise select project, 2, 1, 1 from claim where id = 1",
+        "insert into premise select project, 2, 1, 1, 1 from claim where id = 1",
       ),
       (
         "proof_has_its_premises",
-        "insert into proof select project, 3, 1, 1, 1, 'so', 'eve' from claim where id = 1",
+        "insert into proof select project, 3, 1, 1, 1, 'so', 'eve', 'proposed', 0, 1 from claim where id = 1",
       ),
       ("review_is_final", "update review set version = version + 1 where number = 1"),
       ("review_is_kept", "delete from review where number = 1"),
@@ -150,8 +150,48 @@ test "a proof keeps its argument, its claims and its reviews" {
     for (rule, statement) in cases { expect_refused(rule, [statement]) }
     expect_refused("premise_is_kept", [
       "delete from premise where proof_id = 1",
-      "insert into premise select project, 1, 1, 1 from claim where id = 1",
+      "insert into premise select project, 1, 1, 1, 1 from claim where id = 1",
     ])
+  })
+}
+
+test "a proof keeps the revisions that it was proposed for, which can't be future ones" {
+  with_server(() => {
+    team = team_with_accepted_proof()
+    for id in [1, 2] { team.reword(id) }
+    team.accept(1)
+    expect_refused("proof_citation_is_final", ["update proof set proposed_revision = 2"])
+    expect_refused("premise_citation_is_final", ["update premise set proposed_revision = 2"])
+    expect_refused("proof_cited_a_wording", [
+      "insert into proof select project, 2, 1, 2, 0, 'so', 'eve', 'proposed', 0, 3 from proof",
+    ])
+    expect_refused("premise_cited_a_wording", [
+      "insert into proof select project, 2, 1, 2, 1, 'so', 'eve', 'proposed', 0, 2 from proof",
+      "insert into premise select project, 2, 2, 2, 3 from premise",
+    ])
+  })
+}
+
+// Bo has reworded both claims, and then accepted Ann's proof. Bo has since reworded claim 2 again.
+test "an older proof keeps its verdict, and was proposed for the revisions that it records" {
+  old_rows: List<Sql> = [
+    """
+      insert into account values ('ann', null), ('bo', null);
+      insert into st_seat (tenant, who, role) values ('p', 'ann', 'lead'), ('p', 'bo', 'reviewer');
+      insert into project values ('p', 'old');
+      insert into claim values ('p', 1, 'a', 2), ('p', 2, 'b', 4);
+      insert into wording select project, id, generate_series(1, revision), 'so', 'bo' from claim;
+      insert into proof values ('p', 1, 1, 2, 1, 'clearly', 'ann');
+      insert into premise values ('p', 1, 2, 3);
+      insert into review values ('p', 1, 1, 'accepted', 'bo', '');
+      update proof set decision = 'accepted', review_count = 1
+      """,
+  ]
+
+  test_db.run(main.main, Migrations.steps[..13], inserts: old_rows, () => {
+    expect test_db.rows("select decision, proposed_revision from proof")
+      == [[some("accepted"), some("2")]]
+    expect test_db.rows("select proposed_revision from premise") == [[some("3")]]
   })
 }
 

@@ -29,7 +29,7 @@ type Argument = Text
 
 data NewProof is Json { proves: Citation, uses: List<Citation>, argument: Argument }
 data Proposed is Json { id: Int }
-data Premise is Row { proof_id: Int, claim_id: Int, revision: Int }
+data Premise is Row { proof_id: Int, claim_id: Int, revision: Int, proposed_revision: Int }
 
 fn propose(member: Member, edit tx: Tx, new: NewProof) -> Created<Proposed> {
   error.check(
@@ -48,12 +48,14 @@ fn propose(member: Member, edit tx: Tx, new: NewProof) -> Created<Proposed> {
   must_have_room(member, edit tx, new.uses.size)
   id = row.required(tx.one<Int>("select coalesce(max(id), 0) + 1 from {access.proofs(member)}"))
   tx.execute("""
-    insert into {access.proofs_to_add(member)} (id, claim_id, revision, use_count, argument, author)
-    values ({id}, {new.proves.id}, {new.proves.revision}, {new.uses.size}, {new.argument}, {member.name})
+    insert into {access.proofs_to_add(member)}
+      (id, claim_id, revision, proposed_revision, use_count, argument, author)
+    values ({id}, {new.proves.id}, {new.proves.revision}, {new.proves.revision}, {new.uses.size},
+      {new.argument}, {member.name})
     """)
 
   premises =
-    new.uses.map(used => Premise { proof_id: id, claim_id: used.id, revision: used.revision })
+    new.uses.map(used => Premise { proof_id: id, claim_id: used.id, revision: used.revision, proposed_revision: used.revision })
   _ = tx.insert_all(access.premises_to_add(member), premises)
   Created(Proposed { id })
 }

@@ -74,16 +74,17 @@ def add_all_claims_but_one(project):
 def add_all_proofs_but_one(project):
     """Each claim follows from the one before, and the other proofs use six claims each."""
     run_sql(project, f"""
-        insert into proof (project, id, claim_id, revision, use_count, argument, author, decision, review_count)
-          select :'p', n, (n - 1) % {CLAIMS} + 1, 1, case when n <= {CLAIMS} then 1 else 6 end,
+        insert into proof (project, id, claim_id, revision, proposed_revision, use_count,
+            argument, author, decision, review_count)
+          select :'p', n, (n - 1) % {CLAIMS} + 1, 1, 1, case when n <= {CLAIMS} then 1 else 6 end,
             'clearly', 'ann', 'accepted', 1
           from generate_series(1, {PROOFS - 1}) n;
         insert into review (project, proof_id, number, version, verdict, reviewer, comment)
           select project, id, 1, 1 + use_count, 'accepted', 'bo', '' from proof where project = :'p';
-        insert into premise (project, proof_id, claim_id, revision)
+        insert into premise (project, proof_id, claim_id, revision, proposed_revision)
           select project, id,
             case when use_count = 1 then (claim_id + {CLAIMS} - 2) % {CLAIMS} + 1
-              else (id * 7919 + k * (id % 1499 + 1)) % {CLAIMS} + 1 end, 1
+              else (id * 7919 + k * (id % 1499 + 1)) % {CLAIMS} + 1 end, 1, 1
           from proof, generate_series(1, use_count) k where project = :'p';
         """)
 
