@@ -132,6 +132,8 @@ These are checked at run time, for any route's or other program's insert, update
 - A reviewed proof has the verdict of its latest review, unless it's withdrawn, and the revisions that
   were current for that review. Any other has no verdict. An accepted proof's reviewer isn't its
   author.
+- Each wording that a new acceptance is for is one that the proof was proposed for, or was written by
+  someone other than the reviewer.
 - A withdrawal is final. A proof keeps its argument, its author, all of its claims and the revisions
   that it was proposed for. The revisions that it records and its count of reviews never fall.
 - No proof or assumption names a wording that doesn't exist yet, and the update that rewords a claim

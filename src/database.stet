@@ -286,5 +286,27 @@ pub Migrations is db.Schema {
       "premise",
       "new.proposed_revision = old.proposed_revision",
     ),
+
+    // Each wording that a new acceptance is for was cited by the proof's author, or written by
+    // someone other than the reviewer. By `review_is_of_present_wordings`, those are the wordings
+    // that the proof and its premises record.
+    db_rules.on_insert(
+      "acceptance_has_a_second_person",
+      "review",
+      """
+        new.verdict <> 'accepted' or not exists (
+          select 1 from proof
+          where proof.project = new.project and proof.id = new.proof_id
+            and proof.revision <> proof.proposed_revision and new.reviewer = (
+              select author from wording
+              where project = proof.project and claim_id = proof.claim_id and revision = proof.revision))
+        and not exists (
+          select 1 from premise
+          where premise.project = new.project and premise.proof_id = new.proof_id
+            and premise.revision <> premise.proposed_revision and new.reviewer = (
+              select author from wording
+              where project = premise.project and claim_id = premise.claim_id and revision = premise.revision))
+        """,
+    ),
   ]
 }

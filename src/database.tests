@@ -73,22 +73,34 @@ fn second_review(version: Int, reviewer: Str) -> Sql {
     """
 }
 
+const counted: Sql = "update proof set review_count = 2"
+
+// Counts the second review, and moves the proof to the present wordings.
+const renewed: List<Sql> = [
+  counted,
+  "update proof set revision = (select revision from claim where id = 1)",
+  "update premise set revision = (select revision from claim where id = 2)",
+]
+
 test "a review is a reviewer's, and of the wordings as they are when it's saved" {
   with_server(() => {
     team = team_with_accepted_proof()
     stale = team.version(1)
     team.reword(each(1, 2))
-    (counted, fresh): (Sql, Int) = ("update proof set review_count = 2", team.version(1))
-    renewed: List<Sql> = [
-      counted,
-      "update proof set revision = (select revision from claim where id = 1)",
-      "update premise set revision = (select revision from claim where id = 2)",
-    ]
-
+    fresh = team.version(1)
     expect_refused("review_is_of_present_wordings", [second_review(stale, "team-lead"), counted])
     expect_refused("review_is_of_present_wordings", [second_review(fresh, "team-lead")])
     expect_refused("proof_is_as_reviewed", renewed + [second_review(stale, "team-lead")])
     expect_refused("review_is_by_a_reviewer", renewed + [second_review(fresh, "admin")])
+  })
+}
+
+test "no acceptance is for a wording that its reviewer wrote and its author didn't cite" {
+  with_server(() => {
+    team = team_with_accepted_proof()
+    team.reword_by(team.lead, each(1, 2))
+    accepted = renewed + [second_review(team.version(1), "team-lead")]
+    expect_refused("acceptance_has_a_second_person", accepted)
   })
 }
 

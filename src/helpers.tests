@@ -112,6 +112,11 @@ pub fn Team.review_now(self, by: TestClient, id: Int, verdict: Str) -> Reply {
 
 pub fn Team.accept(self, id: Int) { expect @review_now(@reviewer, id, "accepted").status() == 201 }
 
+pub fn expect_own_wording(reply: Reply, claim_id: Int) {
+  expect reply.status() == 403 and reply.text_at("code") == "own_wording"
+  expect reply.text_at("error").contains("claim {claim_id} ")
+}
+
 pub fn Team.add_accepted(self, proves: Int, uses: [Int]) -> Int {
   id = @propose(proves, uses)
   @accept(id)

@@ -4,7 +4,7 @@ import json
 import keys
 import random
 import server/scenarios { TestClient, kill, start }
-import ./helpers { Team, new_team, with_server }
+import ./helpers { Team, expect_own_wording, new_team, with_server }
 
 with scenarios
 with Keys, keys.KeyChecks = helpers.server_keys()
@@ -22,7 +22,8 @@ type Action =
   | review(Person, Pick, Verdict)
   | accept_old_version(Pick)
   | withdraw(Person, Pick)
-  | reword(Pick)
+  | reword(Person, Pick)
+  | resend_statement(Person, Pick)
   | assume(Pick)
   | stop_assuming(Pick)
   | add_goal(Pick)
@@ -34,6 +35,7 @@ data ModelProof {
   uses: List<Int>,
   author: Person,
   status: Text = "proposed",
+  reworders: Map<Int, Person> = Map(),  // Who last reworded each claim, since it was proposed.
   versions: List<Int> = [],  // Each that the server has shown.
   has_changed: Bool = true,  // Since it last showed one.
 }
@@ -113,15 +115,22 @@ fn Model.apply(edit self, action: Action) {
       expect @client(by).delete("{path}/proofs/{at + 1}").status() == if may { 204 } else { 403 }
       if may { @proofs[at].status = "withdrawn" }
     }
-    :reword(pick) => {
+    :reword(by, pick) => {
       id = @claim_id(pick)
-      @team.reword(id)
+      @team.reword_by(@client(by), id)
       _ = @assumed.swap_remove(id)
       for edit each in @proofs {
         if each.proves != id and not each.uses.has(id) { continue }
         each.has_changed = true
+        each.reworders[id] = by
         if each.status is "proposed" | "accepted" { each.status = "suspended" }
       }
+    }
+    :resend_statement(by, pick) => {
+      id = @claim_id(pick)
+      shown = @team.get("/claims/{id}")
+      (revision, statement) = (shown.int_at("revision"), shown.text_at("statement"))
+      expect @team.put_statement(@client(by), id, revision, statement).int_at("revision") == revision
     }
     :assume(pick) => {
       @team.assume(@claim_id(pick))
@@ -147,14 +156,17 @@ fn Model.apply(edit self, action: Action) {
 }
 
 fn Model.review(edit self, by: Person, at: Int, verdict: Verdict) {
-  status = @team.review(@client(by), at + 1, verdict.name, @team.version(at + 1)).status()
+  reply = @team.review_now(@client(by), at + 1, verdict.name)
   edit reviewed = @proofs[at]
+  own_wordings = reviewed.reworders.filter((_, writer) => writer == by).keys()
   if by is :researcher or by == reviewed.author {
-    expect status == 403
+    expect reply.status() == 403 and not reply.contains("own_wording")
   } else if reviewed.status == "withdrawn" {
-    expect status == 409
+    expect reply.status() == 409
+  } else if verdict is :accepted and own_wordings.min() is some(lowest) {
+    expect_own_wording(reply, lowest)
   } else {
-    expect status == 201
+    expect reply.status() == 201
     reviewed.status = verdict.name
     reviewed.has_changed = true
   }
@@ -344,7 +356,7 @@ fn likely_action(edit rng: random.Rng) -> Action {
     uses.push(Pick(rng.below(256)))
   }
 
-  match rng.below(40) {
+  match rng.below(41) {
     0..=4 => :add_claim
     5..=7 => :propose(by, pick, uses)
     8..=18 => :propose_and_accept(pick, uses)
@@ -352,11 +364,12 @@ fn likely_action(edit rng: random.Rng) -> Action {
     24 | 25 => :review(by, pick, :rejected)
     26 => :accept_old_version(pick)
     27 | 28 => :withdraw(by, pick)
-    29..=31 => :reword(pick)
+    29..=31 => :reword(by, pick)
     32..=34 => :assume(pick)
     35 => :stop_assuming(pick)
     36 | 37 => :add_goal(pick)
     38 => :remove_goal(pick)
+    39 => :resend_statement(by, pick)
     else => :crash
   }
 }
@@ -366,6 +379,26 @@ test "the server agrees with the model through long histories" {
   var rng = random.new(u64(each(0..8))), history = List<(Project, Action)>()
   for _ in 0..80 {
     history.push((if rng.below(4) == 0 { :second } else { :first }, likely_action(edit rng)))
+  }
+
+  check_history(history)
+}
+
+// A few proofs of the same claims are reworded and reviewed over and over, by everyone.
+test "the server agrees with the model on who may accept a reworded proof" {
+  set_time_limit(5m)
+  var rng = random.new(u64(each(0..4))), history = List<(Project, Action)>()
+  for at in 0..60 {
+    (pick, by) = (Pick(rng.below(256)), Person.all[rng.below(3)])
+    action: Action = match rng.below(8) {
+      _ if at % 20 == 0 => :propose(by, pick, [Pick(rng.below(256)), Pick(rng.below(256))])
+      0..=2 => :reword(by, pick)
+      3 => :resend_statement(by, pick)
+      4 => :review(by, pick, :rejected)
+      else => :review(by, pick, :accepted)
+    }
+
+    history.push((:first, action))
   }
 
   check_history(history)

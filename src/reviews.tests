@@ -2,9 +2,9 @@ import json
 import keys
 import tasks
 import server/db
-import server/scenarios { Reply }
+import server/scenarios
 import server/test_db
-import ./helpers { Team, new_team, with_server }
+import ./helpers { Team, expect_own_wording, new_team, with_server }
 
 with scenarios
 with Keys, keys.KeyChecks = helpers.server_keys()
@@ -99,11 +99,6 @@ fn team_after_rewording() -> Team {
   _ = team.add_accepted(team.researcher.post("{team.path}/claims", body).int_at("id"), [])
   expect team.put_statement(team.reviewer, 1, 1, "0 = 1").status() == 200
   team
-}
-
-fn expect_own_wording(reply: Reply, claim_id: Int) {
-  expect reply.status() == 403 and reply.text_at("code") == "own_wording"
-  expect reply.text_at("error").contains("claim {claim_id} ")
 }
 
 test "whoever rewords a claim can't revive its proof, but another reviewer can" {
