@@ -11,9 +11,6 @@ SPEC.md is a short brief. These are the choices that its owner is likeliest to w
 - **May a reviewer accept their own proof?** No, and nor may a lead. So a project needs two people.
 - **May any member reword any claim?** Yes, even a goal or an assumption. That by itself only reopens
   things, and every wording is kept with its author.
-- **May a reviewer revive a proof after rewording its claim themselves?** Yes, and that gets around
-  needing two people. They can reword a trivial claim to "0 = 1" and accept its old proof again, and
-  it's established under the old author's name. We could refuse a review from a wording's author.
 - **Should a theorem be shown with the fewest assumptions?** It isn't. If one accepted proof assumes
   A and B, and a later one only B, its tree and its `assumes` may still have both, until the first is
   withdrawn or rejected. Assumptions that are proved with each other's help may also be listed when
@@ -43,6 +40,9 @@ SPEC.md is a short brief. These are the choices that its owner is likeliest to w
 6. Nobody outside a project sees or changes any of it.
 7. What a claim is shown to assume and to lack is all that it does. An established claim follows from
    its listed assumptions alone.
+8. Every new acceptance has a second person behind it: each wording that it's for was either cited by
+   the proof's author, or written by someone other than the reviewer. That's so whatever order
+   requests arrive in.
 
 ## Other rules
 - A project always has a lead. A change that would leave it none gets 409.
@@ -55,6 +55,10 @@ SPEC.md is a short brief. These are the choices that its owner is likeliest to w
   never helps, but may not list a claim twice.
 - Withdrawing a proof is final, and works on an accepted one too. Rejecting isn't: the latest review
   decides.
+- Whoever wrote a claim's present wording can't accept a proof that proves or uses it, and that was
+  proposed before that wording. No review in between lifts that. They may still reject it, and may
+  accept one that's proposed afresh.
+- Changing a statement back is writing a new wording. Sending the same one again isn't.
 - A proposed proof is suspended by a rewording too. A rejected or withdrawn one keeps its status.
 - Only accepted proofs count toward what remains and toward unlocks.
 - A claim that can be proved with no assumptions gets a tree with none. An assumption that's been

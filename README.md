@@ -21,6 +21,10 @@ The upgrade took 3 s for a project at the quotas. It stops at `check_review_numb
 `check_unreviewed_proof` if another program has saved a review numbered below 1, or a verdict with no
 review. Repair those rows first.
 
+Verdicts from before that upgrade stand, even where a reviewer accepted their own rewording. An older
+proof is taken to have been proposed for the revisions that it records at the upgrade. So a rewording
+that it had already been reviewed for, with either verdict, doesn't stop its writer accepting it.
+
 Here Ann proves a theorem from a lemma, Bo accepts that, and Ann then allows the lemma as an assumption:
 
 ```sh
@@ -80,6 +84,10 @@ The rest are under `/projects/:project`, where anyone but a member gets 404. A m
 | `GET /claims/:id/unlocks` | researcher | Which goals those are |
 
 - A `revision` or a `version` is the one that you read. If it has changed since, you get 409.
+- You can't accept a proof if you wrote the present wording of a claim that it proves or uses, and did
+  so after it was proposed. That gets 403 with the code `own_wording`, unless it's refused for another
+  reason, and the error names the lowest such claim. Another reviewer may accept it, or someone else
+  may propose it afresh.
 - Lists other than the ranking come in pages of up to 100. Pass a page's `next` as `?after=`.
 - An error is `{"error", "code"?}`. To retry a write in a project safely, send an `Idempotency-Key`.
 - A project can have 10,000 claims, and 25,000 proofs that aren't withdrawn, with 100,000 uses
@@ -117,6 +125,9 @@ claims are in src/analysis.stet and src/standing.stet, and rest on src/logic.ste
   claims has been reworded. That relies on the database's rules below, that a proof keeps its claims
   and no count falls. The review route only saves a verdict that gives the version which it has just
   read, and never for a withdrawn proof (src/reviews.stet).
+- An acceptance is checked on every call, and passes exactly when each wording that was loaded for it
+  is one that the proof was proposed for, or was written by someone other than the reviewer
+  (src/reviews.stet). Loading those, and which claim the refusal names, are only tested.
 - The tests of roles in src/access.stet only let a reviewer or a lead review, and not the author.
   They only let a lead declare things or choose members, and its author or a lead withdraw a proof.
   That each route calls the right one, with the real author, is only tested.
@@ -146,14 +157,15 @@ These are checked at run time, for any route's or other program's insert, update
 ### Only tested
 - **Saving and loading rows, and the replies.** src/model.tests runs generated histories in two
   projects, on the server and on a plain model. It compares claims, proofs' statuses and versions,
-  trees, `/remaining` and `/goals`, and accepts each ranked lemma to see that its count comes true.
+  who may accept them, trees, `/remaining` and `/goals`, and accepts each ranked lemma to see that its
+  count comes true.
 - **That a proof which is missing something changes no tree.** src/logic.tests tries generated ones.
 - **Roles, and keeping projects apart.** src/access.tests tries every project's route as each role
   and as an outsider. It also runs a scene with and without a project's contents, and compares all
   that an outsider is sent. Nothing in the database says that only a lead declares things.
-- **Races and retries.** src/races.tests slides a review past a rewording, a withdrawal, another
-  review and a demotion, and an assumption past a rewording, at 101 offsets each. That's on one
-  simulated server. test/two_copies.py races a retry, two proofs, and a review and a rewording,
-  across two real copies.
+- **Races and retries.** src/races.tests slides a review past a rewording (the reviewer's own too), a
+  withdrawal, another review and a demotion, and an assumption past a rewording, at 101 offsets each.
+  That's on one simulated server. test/two_copies.py races a retry, two proofs, and a review and a
+  rewording (again the reviewer's own too), across two real copies.
 - **The quotas.** test/largest.py runs the built server at them, and needs `psql`. If there's
   `valgrind`, it repeats the reads under that, as a slower machine.

@@ -110,7 +110,9 @@ pub fn Team.review_now(self, by: TestClient, id: Int, verdict: Str) -> Reply {
   @review(by, id, verdict, @version(id))
 }
 
-pub fn Team.accept(self, id: Int) { expect @review_now(@reviewer, id, "accepted").status() == 201 }
+pub fn Team.accept(self, id: Int) {
+  expect @review_now(@reviewer, id, "accepted").status() == 201
+}
 
 pub fn expect_own_wording(reply: Reply, claim_id: Int) {
   expect reply.status() == 403 and reply.text_at("code") == "own_wording"

@@ -36,8 +36,8 @@ data ModelProof {
   author: Person,
   status: Text = "proposed",
   reworders: Map<Int, Person> = Map(),  // Who last reworded each claim, since it was proposed.
-  versions: List<Int> = [],  // Each that the server has shown.
-  has_changed: Bool = true,  // Since it last showed one.
+  versions: List<Int> = [],             // Each that the server has shown.
+  has_changed: Bool = true,             // Since it last showed one.
 }
 
 fn ModelProof.counts(self) -> Bool { @status == "accepted" }
@@ -130,7 +130,8 @@ fn Model.apply(edit self, action: Action) {
       id = @claim_id(pick)
       shown = @team.get("/claims/{id}")
       (revision, statement) = (shown.int_at("revision"), shown.text_at("statement"))
-      expect @team.put_statement(@client(by), id, revision, statement).int_at("revision") == revision
+      expect @team.put_statement(@client(by), id, revision, statement).int_at("revision")
+        == revision
     }
     :assume(pick) => {
       @team.assume(@claim_id(pick))

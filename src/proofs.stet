@@ -54,8 +54,13 @@ fn propose(member: Member, edit tx: Tx, new: NewProof) -> Created<Proposed> {
       {new.argument}, {member.name})
     """)
 
-  premises =
-    new.uses.map(used => Premise { proof_id: id, claim_id: used.id, revision: used.revision, proposed_revision: used.revision })
+  premises = new.uses.map(used => Premise {
+    proof_id: id,
+    claim_id: used.id,
+    revision: used.revision,
+    proposed_revision: used.revision,
+  })
+
   _ = tx.insert_all(access.premises_to_add(member), premises)
   Created(Proposed { id })
 }

@@ -30,12 +30,24 @@ data NewReview is Json { verdict: Verdict, version: Int, comment: Comment = "" }
 data Reviewed is Json { number: Int }
 
 fn review(reviewer: Member, edit tx: Tx, id: Int, new: NewReview) -> Created<Reviewed> {
+  claim if succeeds and new.verdict is :accepted {
+    any must_have_second_person(_, name) returned _ { name == reviewer.name }
+  }
+
   row = stored.proof_row(reviewer, edit tx, id)
   tables = access.to_review(reviewer, author: row.author)
   found = stored.with_uses(reviewer, edit tx, [row])[0]
   present = stored.revisions(reviewer, edit tx)
   must_be_reviewable(found, present, new.version)
-  Created(save_review(reviewer, edit tx, tables, found, proof_only(present), new))
+  reviewed = save_review(reviewer, edit tx, tables, found, proof_only(present), new)
+
+  // This refusal comes after every other, even the database's of a comment that it can't hold.
+  // Failing rolls the review back.
+  if new.verdict is :accepted {
+    must_have_second_person(reviewed_wordings(reviewer, edit tx, id), reviewer.name)
+  }
+
+  Created(reviewed)
 }
 
 spec fn is_reviewable(found: Proof, present: Revisions, version: Int) -> Bool {
@@ -82,6 +94,37 @@ fn save_review(
     """)
 
   Reviewed { number }
+}
+
+// The wording that a proof was last reviewed for, of a claim that it proves or uses.
+data ReviewedWording is Row { claim_id: Int, revision: Int, proposed_revision: Int, writer: Text }
+
+fn reviewed_wordings(member: Member, edit tx: Tx, id: Int) -> List<ReviewedWording> {
+  tx.all<ReviewedWording>("""
+    select cited.*, (
+      select wording.author from {access.wordings(member)}
+      where wording.claim_id = cited.claim_id and wording.revision = cited.revision) as writer
+    from (
+      select claim_id, revision, proposed_revision from {access.proofs(member)} where id = {id}
+      union all
+      select claim_id, revision, proposed_revision from {access.premises(member)} where proof_id = {id}
+    ) cited
+    """)
+}
+
+fn must_have_second_person(wordings: [ReviewedWording], reviewer: Str) {
+  // Each wording was cited by the proof's author, or written by someone other than the reviewer.
+  claim succeeds == every each in wordings {
+    each.revision == each.proposed_revision or each.writer != reviewer
+  }
+
+  own = wordings.filter(each => each.writer == reviewer and each.revision != each.proposed_revision)
+  if own.map(each => each.claim_id).min() is some(lowest) {
+    fail error.forbidden(
+      "you reworded claim {lowest} after this proof was proposed",
+      code: "own_wording",
+    )
+  }
 }
 
 data Review is Json, Row {

@@ -99,9 +99,9 @@ def check():
     at = f"/projects/{project}"
     call(ann, "PUT", f"{at}/members/bo", {"role": "reviewer"}, 204)
 
-    def accept(proof):
+    def accept(proof, status=201):
         version = call(bo, "GET", f"{at}/proofs/{proof}")["version"]
-        call(bo, "POST", f"{at}/proofs/{proof}/reviews", {"verdict": "accepted", "version": version}, 201)
+        return call(bo, "POST", f"{at}/proofs/{proof}/reviews", {"verdict": "accepted", "version": version}, status)
 
     def propose(uses, status):
         body = {"proves": cite(1), "uses": [cite(used) for used in uses], "argument": "𝔸" * 50_000}
@@ -148,7 +148,12 @@ def check():
     # Withdrawn proofs make room, here for one that uses every other claim.
     run_sql(project, "update proof set decision = 'withdrawn' where id > 23000")
     body = {"proves": cite(2), "uses": [cite(used) for used in range(3, CLAIMS + 1)], "argument": "all"}
-    accept(call(ann, "POST", f"{at}/proofs", body, 201)["id"])
+    widest = call(ann, "POST", f"{at}/proofs", body, 201)["id"]
+    accept(widest)
+
+    # Its reviewer can't accept it again after rewording the last of those.
+    call(bo, "PUT", f"{at}/claims/{CLAIMS}/statement", {"revision": 1, "statement": "0 = 1"})
+    assert accept(widest, 403)["code"] == "own_wording"
 
 
 with serving(PORT):

@@ -69,6 +69,15 @@ def check():
         assert must(ann, "GET", proof)["status"] == "suspended"
         assert must(ann, "GET", f"{at}/claims/{n}")["status"] == "open"
 
+        # Nor can a reviewer accept their own, by sending the version that it will give the proof.
+        version = must(bo, "GET", proof)["version"] + 1
+        replies = race(
+            (bo, "POST", f"{proof}/reviews", {"verdict": "accepted", "version": version}),
+            (bo, "PUT", f"{at}/claims/{n}/statement", {"revision": 2, "statement": "0 = 1"}),
+        )
+        assert [status for status, _ in replies] in [[403, 200], [409, 200]], replies
+        assert must(ann, "GET", f"{at}/claims/{n}")["status"] == "open"
+
 
 # They start together, so their migrations race too.
 servers = [
