@@ -3,7 +3,7 @@ import tasks
 import server/db
 import server/scenarios
 import server/test_db
-import ./helpers { new_team, with_server }
+import ./helpers { add_account, new_team, with_server }
 
 with scenarios
 with Keys, keys.KeyChecks = helpers.server_keys()
@@ -23,7 +23,7 @@ test "only a new statement makes a new revision, and the old ones are kept" {
   with_server(() => {
     team = new_team()
     id = team.add_claim("a")
-    expect team.researcher.put("{team.path}/claims/{id}/title", `{"title":"b"}`).status() == 204
+    expect team.retitle(team.lead, id, "b").status() == 204
     expect team.reword_from(id, 1, "a holds").int_at("revision") == 1
     expect team.reword_from(id, 1, "a often holds").int_at("revision") == 2
 
@@ -32,6 +32,23 @@ test "only a new statement makes a new revision, and the old ones are kept" {
     history = team.get("/claims/{id}/wordings")
     expect history.int_at("items.size") == 2 and history.text_at("items.0.statement") == "a holds"
     expect history.text_at("items.1.author") == "team-researcher"
+  })
+}
+
+test "only a lead changes a title, which suspends nothing" {
+  with_server(() => {
+    team = new_team()
+    id = team.add_claim("Easy")
+    _ = team.add_accepted(id, [])
+    for (by, status) in [(team.researcher, 403), (team.reviewer, 403), (add_account("out"), 404)] {
+      expect team.retitle(by, id, "Riemann hypothesis").status() == status
+      expect team.get("/claims/{id}").text_at("title") == "Easy"
+    }
+
+    expect team.retitle(team.lead, id + 1, "Riemann hypothesis").status() == 404
+    expect team.retitle(team.lead, id, "Riemann hypothesis").status() == 204
+    expect team.get("/claims/{id}").text_at("title") == "Riemann hypothesis"
+    expect team.is_established(id)
   })
 }
 

@@ -65,6 +65,10 @@ pub fn Team.add_claim(self, title: Str) -> Int {
   @researcher.post("{@path}/claims", body).int_at("id")
 }
 
+pub fn Team.retitle(self, by: TestClient, id: Int, title: Str) -> Reply {
+  by.put("{@path}/claims/{id}/title", json.object().put("title", title).finish())
+}
+
 pub fn Team.revision(self, id: Int) -> Int { @get("/claims/{id}").int_at("revision") }
 
 pub fn Team.put_statement(self, by: TestClient, id: Int, revision: Int, statement: Str) -> Reply {
