@@ -14,11 +14,15 @@ fn set_up_team(name: Str) -> Customer {
   _ = team.set_role(team.lead, "{name}-spare", "lead")
 
   (goal, lemma) = (team.add_goal("{name} goal"), team.add_claim("{name} lemma"))
-  _ = team.add_goal("{name} open goal")
+  last_claim = team.add_goal("{name} open goal")
   team.assume(lemma)
   _ = team.add_accepted(goal, [lemma])
   _ = team.propose(goal, [])
 
+  // The test needs these as examples, or it misses a route that changes a title.
+  for title in ["{name} draft", "{name} goal"] { _ = team.retitle(team.lead, goal, title) }
+
+  project = team.path.trim_prefix("/projects/")
   Customer {
     people: [team.lead, team.reviewer, team.researcher],
     refused: [
@@ -32,6 +36,10 @@ fn set_up_team(name: Str) -> Customer {
       (
         [team.researcher, team.reviewer],
         "select project, id, is_goal, assumed_revision from claim where (is_goal or assumed_revision > 0)",
+      ),
+      (
+        [team.researcher, team.reviewer],
+        "select id, title from claim where project = {project} and id <= {last_claim}",
       ),
     ],
     leavers: [(spare, team.lead.new_request("DELETE", "{team.path}/members/{name}-spare", ""))],

@@ -24,6 +24,7 @@ type Action =
   | withdraw(Person, Pick)
   | reword(Person, Pick)
   | resend_statement(Person, Pick)
+  | retitle(Person, Pick)
   | assume(Pick)
   | stop_assuming(Pick)
   | add_goal(Pick)
@@ -45,6 +46,7 @@ fn ModelProof.counts(self) -> Bool { @status == "accepted" }
 data Model {
   team: Team,
   claim_count: Int = 0,
+  titles: Map<Int, Text> = Map(),
   goals: Set<Int> = Set(),
   assumed: Set<Int> = Set(),
   proofs: List<ModelProof> = [],
@@ -90,12 +92,15 @@ fn Model.client(self, person: Person) -> TestClient {
 
 fn Model.claim_id(self, pick: Pick) -> Int { pick % @claim_count + 1 }
 
+fn Model.title(self, id: Int) -> Text { copy @titles.get(id) else panic("each claim has one") }
+
 fn Model.apply(edit self, action: Action) {
   path = copy @team.path
   match action {
     :add_claim => {
       @claim_count += 1
-      expect @team.add_claim("c{@claim_count}") == @claim_count
+      @titles[@claim_count] = "c{@claim_count}"
+      expect @team.add_claim(@title(@claim_count)) == @claim_count
     }
     :propose(author, pick, picks) => {
       uses = Set.of(picks.map(used => @claim_id(used))).keys()
@@ -132,6 +137,12 @@ fn Model.apply(edit self, action: Action) {
       (revision, statement) = (shown.int_at("revision"), shown.text_at("statement"))
       expect @team.put_statement(@client(by), id, revision, statement).int_at("revision")
         == revision
+    }
+    :retitle(by, pick) => {
+      id = @claim_id(pick)
+      title = "{@title(id)}'"
+      expect @team.retitle(@client(by), id, title).status() == if by is :lead { 204 } else { 403 }
+      if by is :lead { @titles[id] = title }
     }
     :assume(pick) => {
       @team.assume(@claim_id(pick))
@@ -191,6 +202,7 @@ fn Model.check_lists(edit self) {
   claims = @team.get("/claims")
   expect claims.int_at("items.size") == @claim_count
   for id in 1..=@claim_count {
+    expect claims.text_at("items.{id - 1}.title") == @title(id)
     expect claims.text_at("items.{id - 1}.status") == @status(id)
     expect claims.json_at("items.{id - 1}.is_assumed") == "{@assumed.has(id)}"
     expect claims.json_at("items.{id - 1}.is_goal") == "{@goals.has(id)}"
@@ -237,7 +249,7 @@ fn Model.check_tree(self, id: Int) -> List<Int> {
   leaves
 }
 
-fn titled(id: Int) -> Text { "\"id\":{id},\"title\":\"c{id}\"" }
+fn Model.titled(self, id: Int) -> Text { "\"id\":{id},\"title\":\"{@title(id)}\"" }
 
 fn Model.open_claim_json(self, id: Int) -> Text {
   known = @established()
@@ -248,7 +260,7 @@ fn Model.open_claim_json(self, id: Int) -> Text {
     attempts.push(json.object().put("proof", at + 1).put("missing", missing).finish())
   }
 
-  "\{{titled(id)},\"attempts\":[{attempts.join(",")}]\}"
+  "\{{@titled(id)},\"attempts\":[{attempts.join(",")}]\}"
 }
 
 // Compares each claim's tree and what remains of it, and the list of goals.
@@ -264,13 +276,14 @@ fn Model.check_reports(self) {
 
     remaining = @team.get("/claims/{id}/remaining")
     expect remaining.text_at("status") == @status(id)
-    expect remaining.json_at("assumes") == "[{assumes.map(each => "\{{titled(each)}\}").join(",")}]"
+    expect remaining.json_at("assumes")
+      == "[{assumes.map(each => "\{{@titled(each)}\}").join(",")}]"
     expect remaining.json_at("open") == "[{open.map(each => @open_claim_json(each)).join(",")}]"
     if @goals.has(id) {
       goals.push(
         json.object()
           .put("id", id)
-          .put("title", "c{id}")
+          .put("title", @title(id))
           .put("status", @status(id))
           .put("assumes", assumes)
           .put("open", open)
@@ -357,7 +370,7 @@ fn likely_action(edit rng: random.Rng) -> Action {
     uses.push(Pick(rng.below(256)))
   }
 
-  match rng.below(41) {
+  match rng.below(42) {
     0..=4 => :add_claim
     5..=7 => :propose(by, pick, uses)
     8..=18 => :propose_and_accept(pick, uses)
@@ -371,6 +384,7 @@ fn likely_action(edit rng: random.Rng) -> Action {
     36 | 37 => :add_goal(pick)
     38 => :remove_goal(pick)
     39 => :resend_statement(by, pick)
+    40 => :retitle(by, pick)
     else => :crash
   }
 }
