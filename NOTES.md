@@ -15,9 +15,6 @@ SPEC.md is a short brief. These are the choices that its owner is likeliest to w
   A and B, and a later one only B, its tree and its `assumes` may still have both, until the first is
   withdrawn or rejected. Assumptions that are proved with each other's help may also be listed when
   fewer would do. Trimming a list means working the project out again for each assumption on it.
-- **Should a title be protected as a statement is?** Trees, goals and the ranking show only titles,
-  and any member can change one with no history and no review. So a trivial claim can be shown as an
-  established "Riemann hypothesis". We could keep titles to leads, or make them part of the wording.
 - **Are all accounts trusted not to use up the service?** We suppose so. Nothing limits a caller's
   rate, or their projects, wordings, reviews or withdrawn proofs. A page of 100 withdrawn proofs can
   be 46 MB, and of 40 rankings of the largest project at once, most time out. One member can also
@@ -43,6 +40,7 @@ SPEC.md is a short brief. These are the choices that its owner is likeliest to w
 8. Every new acceptance has a second person behind it: each wording that it's for was either cited by
    the proof's author, or written by someone other than the reviewer. That's so whatever order
    requests arrive in.
+9. Only a lead changes a title, a role, or anyone else's membership.
 
 ## Other rules
 - A project always has a lead. A change that would leave it none gets 409.
@@ -50,6 +48,7 @@ SPEC.md is a short brief. These are the choices that its owner is likeliest to w
 - What a member proposed or accepted still counts after they're removed or demoted.
 - The admin sees no project that they aren't in, but can issue a token for any other account.
 - Claims, wordings, proofs and reviews are never deleted. The database refuses a `delete` of one.
+- Whoever adds a claim gives its first title.
 - Changing a title, or sending the same statement again, suspends nothing.
 - A proof's argument and the claims that it names never change. It may use its own conclusion, which
   never helps, but may not list a claim twice.

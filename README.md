@@ -67,7 +67,7 @@ The rest are under `/projects/:project`, where anyone but a member gets 404. A m
 | `PUT /members/:name` `{role}`, `DELETE` | lead | |
 | `POST /claims` `{title, statement}` | researcher | Adds a lemma or a theorem, at revision 1 |
 | `GET /claims`, `/claims/:id` | researcher | With a `status` of `open` or `established` |
-| `PUT /claims/:id/title` `{title}` | researcher | |
+| `PUT /claims/:id/title` `{title}` | lead | Suspends nothing |
 | `PUT /claims/:id/statement` `{revision, statement}` | researcher | Rewords it, which suspends every proof that proves or uses it, and ends its assumption |
 | `GET /claims/:id/wordings` | researcher | Its history |
 | `PUT /assumptions/:id` `{revision}`, `DELETE` | lead | Allows the claim as an assumption, or stops |
@@ -129,8 +129,8 @@ claims are in src/analysis.stet and src/standing.stet, and rest on src/logic.ste
   is one that the proof was proposed for, or was written by someone other than the reviewer
   (src/reviews.stet). Loading those, and which claim the refusal names, are only tested.
 - The tests of roles in src/access.stet only let a reviewer or a lead review, and not the author.
-  They only let a lead declare things or choose members, and its author or a lead withdraw a proof.
-  That each route calls the right one, with the real author, is only tested.
+  They only let a lead declare things, retitle or choose members, and its author or a lead withdraw a
+  proof. That each route calls the right one, with the real author, is only tested.
 
 The proofs stop at the SQL, and at the JSON. They don't cover which rows are loaded or saved, which
 goals are on a page, the ranking's `limit`, or the titles and revisions that are shown beside ids.
@@ -162,7 +162,8 @@ These are checked at run time, for any route's or other program's insert, update
 - **That a proof which is missing something changes no tree.** src/logic.tests tries generated ones.
 - **Roles, and keeping projects apart.** src/access.tests tries every project's route as each role
   and as an outsider. It also runs a scene with and without a project's contents, and compares all
-  that an outsider is sent. Nothing in the database says that only a lead declares things.
+  that an outsider is sent. Nothing in the database says that only a lead declares things, retitles or
+  chooses members.
 - **Races and retries.** src/races.tests slides a review past a rewording (the reviewer's own too), a
   withdrawal, another review and a demotion, and an assumption past a rewording, at 101 offsets each.
   That's on one simulated server. test/two_copies.py races a retry, two proofs, and a review and a

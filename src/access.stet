@@ -12,6 +12,7 @@ import server/owned
 import server/row_ids
 import server/tables { Admits, OfTenant }
 import server/verbs
+import ./standing { Citation }
 
 // ## Accounts
 // A caller's id is their account's name. The one member of staff is the admin, whose account the
@@ -119,7 +120,7 @@ pub fn projects_of(user: SignedIn<Text>) -> sql.Rows<Projects> {
 }
 
 // ## Claims
-// Any member may add or reword one. Only a lead makes it an assumption or a goal.
+// Any member may add or reword one. Only a lead retitles it, or makes it an assumption or a goal.
 
 pub type Claims {}
 
@@ -135,7 +136,19 @@ Wordings is tables.OfTenant {
   tenant_column = "project"
 }
 
-pub fn claims(member: Member) -> sql.Writable<Claims> { Claims.writable(member.project) }
+pub fn claims(member: Member) -> sql.Rows<Claims> { Claims.readable(member.project) }
+
+// A Writable allows every write, so the two that any member may make are given as statements.
+pub fn insert_claim(member: Member, added: Citation, title: Str) -> sql.Statement {
+  """
+    insert into {Claims.writable(member.project)} (id, title, revision)
+    values ({added.id}, {title}, {added.revision})
+    """
+}
+
+pub fn update_revision(member: Member, next: Citation) -> sql.Statement {
+  "update {Claims.writable(member.project)} set revision = {next.revision} where id = {next.id}"
+}
 
 pub fn claims_for_lead(member: Member) -> sql.Writable<Claims> {
   claim if succeeds { member.role is :lead }

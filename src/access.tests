@@ -28,6 +28,7 @@ fn set_up_team(name: Str) -> Customer {
     refused: [
       (team.researcher, "POST /projects/:project/proofs/:id/reviews"),
       (team.reviewer, "PUT DELETE /projects/:project/members/*"),
+      (team.reviewer, "PUT /projects/:project/claims/:id/title"),
       (team.reviewer, "PUT DELETE /projects/:project/assumptions/*"),
       (team.reviewer, "PUT DELETE /projects/:project/goals/*"),
     ],

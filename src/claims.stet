@@ -37,16 +37,13 @@ pub fn must_be_current(cited: Citation, revision: Int) {
 data NewClaim is Json { title: Title, statement: Statement }
 
 fn add_claim(member: Member, edit tx: Tx, new: NewClaim) -> Created<Citation> {
-  claims = access.claims(member)
-  count = row.required(tx.one<Int>("select coalesce(max(id), 0) from {claims}"))
+  count = row.required(tx.one<Int>("select coalesce(max(id), 0) from {access.claims(member)}"))
   if count >= max_claims {
     fail error.conflict("a project can have {max_claims} claims", code: "over_quota")
   }
 
   added = Citation { id: count + 1, revision: 1 }
-  tx.execute("""
-    insert into {claims} (id, title, revision) values ({added.id}, {new.title}, {added.revision})
-    """)
+  tx.execute(access.insert_claim(member, added, new.title))
   add_wording(member, edit tx, added, new.statement)
   Created(added)
 }
@@ -104,9 +101,9 @@ fn show_claim(member: Member, edit tx: Tx, id: Int) -> ClaimView {
 
 data NewTitle is Json { title: Title }
 
-// A title is only a label, so no proof depends on it.
-fn retitle(member: Member, edit tx: Tx, id: Int, new: NewTitle) {
-  tx.must_change("update {access.claims(member)} set title = {new.title} where id = {id}")
+// No proof depends on a title. But reports show nothing else of a claim, so it takes a lead.
+fn retitle(lead: Member, edit tx: Tx, id: Int, new: NewTitle) {
+  tx.must_change("update {access.claims_for_lead(lead)} set title = {new.title} where id = {id}")
 }
 
 // `revision` is the one that's being replaced.
@@ -119,7 +116,7 @@ fn reword(member: Member, edit tx: Tx, id: Int, new: Rewording) -> Citation {
 
   next = Citation { id, revision: present.revision + 1 }
   add_wording(member, edit tx, next, new.statement)
-  tx.must_change("update {access.claims(member)} set revision = {next.revision} where id = {id}")
+  tx.must_change(access.update_revision(member, next))
   next
 }
 
