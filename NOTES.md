@@ -19,8 +19,6 @@ SPEC.md is a short brief. These are the choices that its owner is likeliest to w
   rate, or their projects, wordings, reviews or withdrawn proofs. A page of 100 withdrawn proofs can
   be 46 MB, and of 40 rankings of the largest project at once, most time out. One member can also
   fill a project's 10,000 claims for good. We could add limits for each account.
-- **May a member leave a project?** Only a lead removes one, and any account can start a project and
-  add anyone to it. So an unwanted project stays in their list. We could let members remove themselves.
 - **Does an open goal count toward its own unlock count?** Yes, since proving it finishes it.
 
 ## Rules that must always hold
@@ -44,8 +42,9 @@ SPEC.md is a short brief. These are the choices that its owner is likeliest to w
 
 ## Other rules
 - A project always has a lead. A change that would leave it none gets 409.
-- A lead may add any account to a project, without asking its owner.
-- What a member proposed or accepted still counts after they're removed or demoted.
+- A lead may add any account to a project, without asking its owner. Any member may leave.
+- A retry of leaving gets 404, or 409 `already_done` under the same `Idempotency-Key`.
+- What a member proposed, worded or accepted still counts after they leave, or are removed or demoted.
 - The admin sees no project that they aren't in, but can issue a token for any other account.
 - Claims, wordings, proofs and reviews are never deleted. The database refuses a `delete` of one.
 - Whoever adds a claim gives its first title.

@@ -64,7 +64,8 @@ The rest are under `/projects/:project`, where anyone but a member gets 404. A m
 | Route | Who | What it does |
 |-|-|-|
 | `GET /members` | researcher | |
-| `PUT /members/:name` `{role}`, `DELETE` | lead | |
+| `PUT /members/:name` `{role}` | lead | |
+| `DELETE /members/:name` | that member, or lead | The last lead gets 409 |
 | `POST /claims` `{title, statement}` | researcher | Adds a lemma or a theorem, at revision 1 |
 | `GET /claims`, `/claims/:id` | researcher | With a `status` of `open` or `established` |
 | `PUT /claims/:id/title` `{title}` | lead | Suspends nothing |
@@ -130,7 +131,8 @@ claims are in src/analysis.stet and src/standing.stet, and rest on src/logic.ste
   (src/reviews.stet). Loading those, and which claim the refusal names, are only tested.
 - The tests of roles in src/access.stet only let a reviewer or a lead review, and not the author.
   They only let a lead declare things, retitle or choose members, and its author or a lead withdraw a
-  proof. That each route calls the right one, with the real author, is only tested.
+  proof. Removing a member is allowed exactly to a lead and to that member. That each route calls the
+  right one, with the real author, is only tested.
 
 The proofs stop at the SQL, and at the JSON. They don't cover which rows are loaded or saved, which
 goals are on a page, the ranking's `limit`, or the titles and revisions that are shown beside ids.
@@ -165,8 +167,8 @@ These are checked at run time, for any route's or other program's insert, update
   that an outsider is sent. Nothing in the database says that only a lead declares things, retitles or
   chooses members.
 - **Races and retries.** src/races.tests slides a review past a rewording (the reviewer's own too), a
-  withdrawal, another review and a demotion, and an assumption past a rewording, at 101 offsets each.
-  That's on one simulated server. test/two_copies.py races a retry, two proofs, and a review and a
-  rewording (again the reviewer's own too), across two real copies.
+  withdrawal, another review, a demotion and the reviewer's leaving, and an assumption past a
+  rewording, at 101 offsets each. That's on one simulated server. test/two_copies.py races a retry,
+  two proofs, and a review and a rewording (again the reviewer's own too), across two real copies.
 - **The quotas.** test/largest.py runs the built server at them, and needs `psql`. If there's
   `valgrind`, it repeats the reads under that, as a slower machine.

@@ -97,6 +97,14 @@ pub fn seats_for_lead(member: Member) -> sql.Writable<Seats> {
   Seats.writable(member.project)
 }
 
+// Anyone may leave. They get a statement, since a Writable would let them set their own role too.
+pub fn delete_seat(member: Member, name: Str) -> sql.Statement {
+  claim succeeds == (name == member.name or member.role is :lead)
+
+  if name != member.name { member.must_be(:lead) }
+  "delete from {Seats.writable(member.project)} where who = {name}"
+}
+
 // ## Projects
 
 pub type Projects {}
@@ -138,7 +146,7 @@ Wordings is tables.OfTenant {
 
 pub fn claims(member: Member) -> sql.Rows<Claims> { Claims.readable(member.project) }
 
-// A Writable allows every write, so the two that any member may make are given as statements.
+// These are the two writes to a claim that any member may make.
 pub fn insert_claim(member: Member, added: Citation, title: Str) -> sql.Statement {
   """
     insert into {Claims.writable(member.project)} (id, title, revision)

@@ -8,10 +8,16 @@ import ./helpers { add_account, new_team, with_server }
 with scenarios
 with Keys, keys.KeyChecks = helpers.server_keys()
 
+// A member may give up their own seat, but a new role for them would show here.
+fn other_seats(project: Str, name: Str, role: Str) -> Sql {
+  "select who, role from st_seat where tenant = {project} and not (who = {name} and role = {role})"
+}
+
 fn set_up_team(name: Str) -> Customer {
   team = new_team(name)
   spare = add_account("{name}-spare")
   _ = team.set_role(team.lead, "{name}-spare", "lead")
+  quitter = team.add_member("{name}-quitter", "reviewer")
 
   (goal, lemma) = (team.add_goal("{name} goal"), team.add_claim("{name} lemma"))
   last_claim = team.add_goal("{name} open goal")
@@ -42,8 +48,13 @@ fn set_up_team(name: Str) -> Customer {
         [team.researcher, team.reviewer],
         "select id, title from claim where project = {project} and id <= {last_claim}",
       ),
+      ([team.researcher], other_seats(project, team.researcher.name, "researcher")),
+      ([team.reviewer], other_seats(project, team.reviewer.name, "reviewer")),
     ],
-    leavers: [(spare, team.lead.new_request("DELETE", "{team.path}/members/{name}-spare", ""))],
+    leavers: [
+      (spare, team.lead.new_request("DELETE", "{team.path}/members/{name}-spare", "")),
+      (quitter, quitter.new_request("DELETE", "{team.path}/members/{name}-quitter", "")),
+    ],
   }
 }
 

@@ -29,6 +29,7 @@ type Action =
   | stop_assuming(Pick)
   | add_goal(Pick)
   | remove_goal(Pick)
+  | leave_and_return(Person)
   | crash
 
 data ModelProof {
@@ -159,6 +160,13 @@ fn Model.apply(edit self, action: Action) {
     :remove_goal(pick) => {
       expect @team.lead.delete("{path}/goals/{@claim_id(pick)}").status() == 204
       _ = @goals.swap_remove(@claim_id(pick))
+    }
+    :leave_and_return(by) => {
+      leaver = @client(by)
+      expect leaver.delete("{path}/members/{leaver.name}").status()
+        == if by is :lead { 409 } else { 204 }
+      expect leaver.get("{path}/claims").status() == if by is :lead { 200 } else { 404 }
+      expect @team.set_role(@team.lead, leaver.name, by.name).status() == 204
     }
     :crash => {
       kill()
@@ -370,7 +378,7 @@ fn likely_action(edit rng: random.Rng) -> Action {
     uses.push(Pick(rng.below(256)))
   }
 
-  match rng.below(42) {
+  match rng.below(43) {
     0..=4 => :add_claim
     5..=7 => :propose(by, pick, uses)
     8..=18 => :propose_and_accept(pick, uses)
@@ -385,6 +393,7 @@ fn likely_action(edit rng: random.Rng) -> Action {
     38 => :remove_goal(pick)
     39 => :resend_statement(by, pick)
     40 => :retitle(by, pick)
+    41 => :leave_and_return(by)
     else => :crash
   }
 }

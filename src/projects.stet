@@ -1,4 +1,5 @@
-// A project is one large proof. Whoever starts it is its lead, and chooses its members.
+// A project is one large proof. Whoever starts it is its lead, and chooses its members, who may
+// leave.
 import error
 import json { Json }
 import sql { Row }
@@ -56,6 +57,6 @@ fn set_member(lead: Member, edit tx: Tx, name: Str, new: NewRole) {
     """)
 }
 
-fn remove_member(lead: Member, edit tx: Tx, name: Str) {
-  tx.must_change("delete from {access.seats_for_lead(lead)} where who = {name}")
+fn remove_member(member: Member, edit tx: Tx, name: Str) {
+  tx.must_change(access.delete_seat(member, name))
 }

@@ -120,6 +120,23 @@ test "a reviewer who's being demoted either accepts in time, or is refused" {
   })
 }
 
+test "a reviewer who's leaving either accepts in time, or is refused" {
+  set_time_limit(5m)
+  expect_endings((201, 204), (404, 204), (team, head_start) => {
+    expect team.set_role(team.lead, "team-reviewer", "reviewer").status() == 204
+    id = team.propose(team.add_claim("a"), [])
+    version = team.version(id)
+    statuses = race(
+      head_start,
+      () => team.review(team.reviewer, id, "accepted", version),
+      () => team.reviewer.delete("{team.path}/members/team-reviewer"),
+    )
+
+    expect team.proof_status(id) == if statuses.0 == 201 { "accepted" } else { "proposed" }
+    statuses
+  })
+}
+
 test "an assumption never lands on a wording that came in meanwhile" {
   set_time_limit(5m)
   expect_endings((204, 200), (409, 200), (team, head_start) => {
