@@ -1,25 +1,7 @@
 # Notes
 
 ## Open questions
-SPEC.md is a short brief. These are the choices that its owner is likeliest to want changed.
-
-- **Does rewording a claim also suspend the proofs *of* it, and end its assumption?** The brief only
-  speaks of proofs that *used* it. We do both, since otherwise anyone could establish anything by
-  rewording a claim that's already established.
-- **How does a suspended proof come back?** A reviewer accepts it again, against the new wording.
-  Changing the wording back doesn't revive it.
-- **May a reviewer accept their own proof?** No, and nor may a lead. So a project needs two people.
-- **May any member reword any claim?** Yes, even a goal or an assumption. That by itself only reopens
-  things, and every wording is kept with its author.
-- **Should a theorem be shown with the fewest assumptions?** It isn't. If one accepted proof assumes
-  A and B, and a later one only B, its tree and its `assumes` may still have both, until the first is
-  withdrawn or rejected. Assumptions that are proved with each other's help may also be listed when
-  fewer would do. Trimming a list means working the project out again for each assumption on it.
-- **Are all accounts trusted not to use up the service?** We suppose so. Nothing limits a caller's
-  rate, or their projects, wordings, reviews or withdrawn proofs. A page of 100 withdrawn proofs can
-  be 46 MB, and of 40 rankings of the largest project at once, most time out. One member can also
-  fill a project's 10,000 claims for good. We could add limits for each account.
-- **Does an open goal count toward its own unlock count?** Yes, since proving it finishes it.
+None.
 
 ## Rules that must always hold
 1. A claim is established exactly when it follows from the lead's assumptions by accepted proofs.
@@ -30,8 +12,8 @@ SPEC.md is a short brief. These are the choices that its owner is likeliest to w
    names it, and a claim with another sound proof stays established. A verdict is only for the
    version that its reviewer read.
 4. An unlock count is exactly the number of goals that become established when that lemma is accepted.
-5. Only a reviewer or a lead accepts a proof, and never their own. Only a lead declares assumptions
-   and goals.
+5. Only a reviewer or a lead accepts a proof, and nobody accepts their own. Only a lead declares
+   assumptions and goals.
 6. Nobody outside a project sees or changes any of it.
 7. What a claim is shown to assume and to lack is all that it does. An established claim follows from
    its listed assumptions alone.
@@ -47,7 +29,11 @@ SPEC.md is a short brief. These are the choices that its owner is likeliest to w
 - What a member proposed, worded or accepted still counts after they leave, or are removed or demoted.
 - The admin sees no project that they aren't in, but can issue a token for any other account.
 - Claims, wordings, proofs and reviews are never deleted. The database refuses a `delete` of one.
+- The admin vouches for every account, so there are no limits for each one.
 - Whoever adds a claim gives its first title.
+- Any member may reword any claim, even a goal or an assumption. That suspends the proofs of it as
+  well as those that use it, and ends its assumption.
+- Only a new acceptance revives a suspended proof. Changing the wording back doesn't.
 - Changing a title, or sending the same statement again, suspends nothing.
 - A proof's argument and the claims that it names never change. It may use its own conclusion, which
   never helps, but may not list a claim twice.
@@ -59,7 +45,9 @@ SPEC.md is a short brief. These are the choices that its owner is likeliest to w
 - Changing a statement back is writing a new wording. Sending the same one again isn't.
 - A proposed proof is suspended by a rewording too. A rejected or withdrawn one keeps its status.
 - Only accepted proofs count toward what remains and toward unlocks.
+- An open goal counts toward its own unlock count.
 - A claim that can be proved with no assumptions gets a tree with none. An assumption that's been
   proved from others isn't listed as assumed, unless one of those has been proved with its help.
-  Apart from that, a tree needn't be the smallest, or assume the least.
+  Apart from that, a tree needn't be the smallest, and neither it nor the lists drawn from it need
+  have the fewest assumptions.
 - A proof that's still missing something changes no tree.

@@ -2,7 +2,7 @@
 
 An HTTP service on Postgres that tracks competing proofs of interdependent lemmas. It works out what
 is established, gives a supporting tree for each result, shows what each goal still assumes, and
-ranks the open lemmas by how many goals each would finish. NOTES.md has its rules and open questions.
+ranks the open lemmas by how many goals each would finish. NOTES.md has its rules.
 
 ## Running it
 
@@ -14,6 +14,11 @@ Build it with `stet build`. It needs Postgres 14 or later, and creates its own t
 
 It listens on 127.0.0.1:8080, unless you set HOST or PORT. To try it on a development database, leave
 DATABASE_URL unset and run `kit/bin/with-database tmp/main &`.
+
+**Only give an account to someone you trust.** The admin vouches for every account, so there are no
+limits for each one. Nothing limits a caller's rate, or their projects, wordings, reviews or withdrawn
+proofs. So one account can slow the service for everyone, fill its database, or use up a project's
+claims for good. The rules that take a second person count accounts, so give each person only one.
 
 When you upgrade from a build that didn't save the revisions that a proof was proposed for, stop its
 copies first. The database refuses their proofs once it's migrated, and that build won't start again.
