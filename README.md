@@ -131,9 +131,10 @@ claims are in src/analysis.stet and src/standing.stet, and rest on src/logic.ste
   claims has been reworded. That relies on the database's rules below, that a proof keeps its claims
   and no count falls. The review route only saves a verdict that gives the version which it has just
   read, and never for a withdrawn proof (src/reviews.stet).
-- An acceptance is checked on every call, and passes exactly when each wording that was loaded for it
-  is one that the proof was proposed for, or was written by someone other than the reviewer
-  (src/reviews.stet). Loading those, and which claim the refusal names, are only tested.
+- The review route checks every acceptance for a second person (src/reviews.stet). That check passes
+  exactly when each wording that it's given is one that the proof was proposed for, or was written by
+  someone other than the reviewer. That it's given the right wordings, and which claim its refusal
+  names, are only tested.
 - The tests of roles in src/access.stet only let a reviewer or a lead review, and not the author.
   They only let a lead declare things, retitle or choose members, and its author or a lead withdraw a
   proof. Removing a member is allowed exactly to a lead and to that member. That each route calls the

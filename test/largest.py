@@ -155,6 +155,9 @@ def check():
     call(bo, "PUT", f"{at}/claims/{CLAIMS}/statement", {"revision": 1, "statement": "0 = 1"})
     assert accept(widest, 403)["code"] == "own_wording"
 
+    call(ann, "PUT", f"{at}/claims/1/title", {"title": longest["title"]}, 204)
+    call(bo, "DELETE", f"{at}/members/bo", status=204)
+
 
 with serving(PORT):
     check()
