@@ -21,6 +21,11 @@ None.
    the proof's author, or written by someone other than the reviewer. That's so whatever order
    requests arrive in.
 9. Only a lead changes a title, a role, or anyone else's membership.
+10. A plan is true of the project at one moment: doing its tasks establishes every target from its
+    listed assumptions alone, and no task or assumption in it is spare.
+11. Every `blocks` is exactly the number of targets that wouldn't follow without that entry, even
+    given every other gap, waiting proof and assumption in the project.
+12. Asking for a plan changes nothing. A waiting proof counts toward no status, tree or unlock.
 
 ## Other rules
 - A project always has a lead. A change that would leave it none gets 409.
@@ -51,3 +56,10 @@ None.
   Apart from that, a tree needn't be the smallest, and neither it nor the lists drawn from it need
   have the fewest assumptions.
 - A proof that's still missing something changes no tree.
+- A plan asks for a new proof only as a last resort: none of its gaps could be left out, even with
+  every waiting proof accepted and every assumption allowed. If one gap would then be enough, it has
+  at most one.
+- A plan asks for no review that allowing more of the lead's assumptions would save.
+- A plan leaves out an assumption that's already been proved, as a tree does. That goes by the proofs
+  that count today, and not by those that the plan asks for.
+- A waiting proof can be in a plan even if no present member may accept it.
