@@ -210,6 +210,29 @@ fn Theory.unaided(self) -> Closure {
   closure
 }
 
+// Returns all that's established if just these lemmas are granted, in place of the assumptions.
+pub fn Theory.granting(self, lemmas: [Size]) -> Closure {
+  proved require every lemma in lemmas { lemma < @size }
+  claim result.solves(self, lemmas)
+
+  @unaided().granting(self, lemmas, proof_only([]))
+}
+
+// Returns all that's established once these lemmas are granted too. Only what they add is worked out.
+pub fn Closure.granting(
+  self,
+  theory: Theory,
+  lemmas: [Size],
+  granted: ProofOnly<List<Size>>,
+) -> Closure {
+  proved require @solves(theory, granted) and every lemma in lemmas { lemma < theory.size }
+  claim result.solves(theory, granted + lemmas)
+
+  var more = copy self
+  more.settle(theory, lemmas.map(lemma => Step { lemma, rule: none }), proof_only(granted + lemmas))
+  more
+}
+
 // Puts each assumption after those that its finished rules rest on, unless they rest on it too.
 // Granted in this order, one that has since been proved gets a rule, and isn't relied on.
 fn Theory.deepest_first(self, unaided: Closure) -> List<Size> {
