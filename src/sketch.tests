@@ -2,6 +2,7 @@
 // and shares no code with the server. A claim is a number below `size`.
 import random
 import ./logic { Rule, Theory }
+import ./planning { Entry, Plan }
 
 pub data Sketch {
   size: Size,
@@ -70,4 +71,49 @@ pub fn Sketch.circular_gaps(self) -> List<Size> {
     .filter(each => not reached.has(each.conclusion))
     .map(each => rule(each.conclusion, each.premises.filter(used => not reached.has(used))))
   @claims().filter(id => used_beneath(among_stuck, id).has(id))
+}
+
+// How many targets don't follow, once these claims are granted and these waiting proofs accepted.
+fn Sketch.missed(self, targets: [Size], granted: [Size], reviewed: [Size]) -> Int {
+  known = following(@accepted + reviewed.map(at => @waiting[at]), granted)
+  targets.count(target => not known.has(target))
+}
+
+// It's been proved outright, or from assumptions that haven't been proved with its help.
+fn Sketch.is_proved(self, id: Size) -> Bool {
+  established = following(@accepted, @assumed)
+  complete = @accepted.filter(each => each.premises.all(used => established.has(used)))
+  others = @assumed.filter(other => other != id and not used_beneath(complete, other).has(id))
+  following(@accepted, others).has(id)
+}
+
+fn but(list: [Size], left_out: Size) -> List<Size> { list.filter(each => each != left_out) }
+
+fn expect_list(entries: [Entry], allowed: [Size], blocks: fn(Size) -> Int) {
+  for at, entry in entries {
+    expect allowed.has(entry.index) and entry.blocks == blocks(entry.index)
+    if at > 0 {
+      expect (-entries[at - 1].blocks, entries[at - 1].index) < (-entry.blocks, entry.index)
+    }
+  }
+}
+
+// Checks all that the ticket asks of a plan.
+pub fn Sketch.expect_allows(self, targets: [Size], plan: Plan) {
+  gaps = @plain_gaps() + @circular_gaps()
+  all_waiting = List.filled_by(@waiting.size, at => Size(at))
+  expect_list(plan.prove, gaps, id => @missed(targets, but(gaps, id) + @assumed, all_waiting))
+  expect_list(plan.review, all_waiting, at => @missed(targets, gaps + @assumed, but(all_waiting, at)))
+  expect_list(plan.assumes, @assumed, id => @missed(targets, gaps + but(@assumed, id), all_waiting))
+
+  proved = plan.prove.map(entry => entry.index)
+  reviewed = plan.review.map(entry => entry.index)
+  assumed = plan.assumes.map(entry => entry.index)
+  expect @missed(targets, proved + assumed, reviewed) == 0
+  for id in proved { expect @missed(targets, but(proved, id) + @assumed, all_waiting) > 0 }
+  if gaps.any(id => @missed(targets, @assumed + [id], all_waiting) == 0) { expect proved.size <= 1 }
+  for at in reviewed { expect @missed(targets, proved + @assumed, but(reviewed, at)) > 0 }
+  for id in assumed {
+    expect @missed(targets, proved + but(assumed, id), reviewed) > 0 and not @is_proved(id)
+  }
 }

@@ -1,0 +1,45 @@
+import random
+import ./gaps as gap_finder
+import ./sketch { Sketch, rule }
+
+fn checked_plan(project: Sketch, targets: [Size]) -> Plan {
+  today = project.today()
+  kinds = gap_finder.find(today, project.waiting)
+  gaps = project.claims().filter(lemma => kinds[lemma] is not none)
+  found = plan(today, today.closure(), project.waiting, gaps, targets)
+  project.expect_allows(targets, found)
+  found
+}
+
+fn indexes(list: [Entry]) -> List<Size> { list.map(entry => entry.index) }
+
+test "one gap is chosen over several, whichever comes first" {
+  (alone, a, b) = each((1, 2, 3), (2, 1, 3), (3, 1, 2))
+  project = Sketch { size: 4, accepted: [rule(0, [a, b]), rule(0, [alone])] }
+  expect indexes(checked_plan(project, [0]).prove) == [Size(alone)]
+}
+
+test "an assumption saves a review, and a review saves a new proof" {
+  project = Sketch { size: 3, accepted: [rule(0, [1]), rule(0, [2])], waiting: [rule(1, [])] }
+  expect checked_plan(project, [0])
+    == Plan { prove: [], review: [Entry { index: 0, blocks: 0 }], assumes: [] }
+  expect checked_plan(Sketch { ..project, assumed: [2] }, [0])
+    == Plan { prove: [], review: [], assumes: [Entry { index: 2, blocks: 0 }] }
+}
+
+test "a plan has one of two assumptions that prove each other, and none once they're proved" {
+  accepted: List<Rule> = [rule(0, [1, 2]), rule(1, [2]), rule(2, [1])]
+  project = Sketch { size: 3, accepted, assumed: [1, 2] }
+  expect checked_plan(project, [0]).assumes.size == 1
+  expect checked_plan(Sketch { ..project, accepted: accepted + [rule(1, [])] }, [0]).assumes == []
+}
+
+test "every plan meets the ticket's rules, by the slow model" {
+  set_time_limit(120s)
+  var rng = random.new(3)
+  for _ in 0..4000 {
+    project = Sketch.random(edit rng)
+    _ = checked_plan(project, project.claims().filter(_ => rng.below(2) == 0))
+    _ = checked_plan(project, [rng.below(project.size)])
+  }
+}
