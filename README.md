@@ -88,18 +88,40 @@ The rest are under `/projects/:project`, where anyone but a member gets 404. A m
 | `GET /goals` | researcher | For each goal, the ids of those assumptions and open claims |
 | `GET /ranking?limit=` | researcher | Every open claim, by how many goals it `unlocks` alone, and then by id |
 | `GET /claims/:id/unlocks` | researcher | Which goals those are |
+| `GET /claims/:id/plan` | researcher | What to `prove` and `review` to establish it, and what it then `assumes` (see Plans) |
+| `GET /plan` | researcher | The same, for all of the goals at once |
 
 - A `revision` or a `version` is the one that you read. If it has changed since, you get 409.
 - You can't accept a proof if you wrote the present wording of a claim that it proves or uses, and did
   so after it was proposed. That gets 403 with the code `own_wording`, unless it's refused for another
   reason, and the error names the lowest such claim. Another reviewer may accept it, or someone else
   may propose it afresh.
-- Lists other than the ranking come in pages of up to 100. Pass a page's `next` as `?after=`.
+- Lists other than the ranking and a plan's come in pages of up to 100. Pass a page's `next` as `?after=`.
 - An error is `{"error", "code"?}`. To retry a write in a project safely, send an `Idempotency-Key`.
 - A project can have 10,000 claims, and 25,000 proofs that aren't withdrawn, with 100,000 uses
   between them. A title can have 200 characters, a statement or a comment 20,000, and an argument
   50,000. At those quotas a read took about 0.3 s, and a ranking 13 s where every lemma unlocks all
   the others.
+
+### Plans
+A plan's targets are one claim, or all of the goals. Once its tasks are done, every target follows
+from its `assumes` alone, and no task or assumption is spare. **It needn't be the shortest plan:**
+another may have fewer tasks. An unchanged project gets the same one each time.
+
+| List | Has | As |
+|-|-|-|
+| `prove` | Gaps, each to be proved by an accepted proof that uses nothing | `{id, title, circular, blocks}` |
+| `review` | Waiting proofs to accept, which are those that are `proposed` or `suspended` | `{proof, proves, title, status, blocks}` |
+| `assumes` | Assumptions that count today, other than those that have been proved | `{id, title, blocks}` |
+
+- A gap is an open claim with no accepted or waiting proof. Claims that would stay open even with
+  those gaps proved and every waiting proof accepted are stuck. One of them is a `circular` gap if the
+  uses of accepted or waiting proofs lead from it back to itself, through stuck claims alone.
+- A new proof is the last resort. If reviews and assumptions can stand in for a gap, it isn't listed,
+  and if one gap would be enough, there's at most one.
+- `blocks` is the number of targets that wouldn't follow without that entry, even given every other
+  gap, waiting proof and assumption in the project. So 0 means that there's another way.
+- The lists aren't paged. Each has the highest `blocks` first, and then the lowest `id` or `proof`.
 
 ## What's proved, and what's tested
 

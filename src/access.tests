@@ -91,7 +91,7 @@ test "nobody outside a project can tell what's in it" {
 
     // The test doesn't find these ids by itself.
     for path in [team.path, other.path] {
-      reports = ["", "/wordings", "/tree", "/remaining", "/unlocks"]
+      reports = ["", "/wordings", "/tree", "/remaining", "/unlocks", "/plan"]
       worlds.also_get(reports.map(report => "{path}/claims/{theirs}{report}"))
       worlds.also_get(["{path}/proofs/{their_proof}", "{path}/proofs/{their_proof}/reviews"])
     }

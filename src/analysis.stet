@@ -2,9 +2,13 @@
 // rows, so it can't go stale. Ids are turned into logic.stet's lemmas here, and nowhere else.
 
 import json { Json }
+import ./gaps
 import ./logic { Closure, Rule, Step, Theory }
+import ./planning
 import ./search
-import ./standing { Citation, Claim, Proof, Revisions }
+import ./standing { Citation, Claim, Proof, ProofStatus, Revisions }
+
+part outlook
 
 // A proof counts if it's accepted, and no claim that it proves or uses has been reworded since.
 spec fn counts(source: Proof, claims: [Claim]) -> Bool {

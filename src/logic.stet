@@ -218,7 +218,8 @@ pub fn Theory.granting(self, lemmas: [Size]) -> Closure {
   @unaided().granting(self, lemmas, proof_only([]))
 }
 
-// Returns all that's established once these lemmas are granted too. Only what they add is worked out.
+// Returns all that's established once these lemmas are granted too. Only what they add is worked
+// out.
 pub fn Closure.granting(
   self,
   theory: Theory,

@@ -5,7 +5,7 @@ import server/db { Page, Tx }
 import server/http
 import server/verbs { Verbs }
 import ./access { Member }
-import ./analysis { Ranked, Remaining, Summary, Tree }
+import ./analysis { Plan, Ranked, Remaining, Summary, Tree }
 import ./inputs { Paging }
 import ./standing { Citation }
 import ./stored
@@ -17,6 +17,8 @@ pub fn add_routes(edit router: http.Router<Text>) {
   router.query("GET /projects/:project/claims/:id/unlocks", show_unlocks)
   router.with(http.Options { time_limit: 2m }, slow => {
     slow.read("GET /projects/:project/ranking", show_ranking)
+    slow.read("GET /projects/:project/claims/:id/plan", show_claim_plan)
+    slow.read("GET /projects/:project/plan", show_plan)
   })
 }
 
@@ -57,4 +59,16 @@ fn show_ranking(member: Member, request: http.Request, top: Top) -> Ranking {
   var items = request.compute(() => project.ranking())
   if top.limit is some(limit) and limit < items.size { items.truncate(limit) }
   Ranking { items }
+}
+
+// A plan can take seconds too, so it's worked out in the same way.
+fn show_claim_plan(member: Member, request: http.Request, id: Int) -> Plan {
+  outlook = db.snapshot(tx => stored.outlook(member, edit tx))
+  _ = error.found(outlook.today.find(id))
+  request.compute(() => outlook.plan_for_claim(id))
+}
+
+fn show_plan(member: Member, request: http.Request) -> Plan {
+  outlook = db.snapshot(tx => stored.outlook(member, edit tx))
+  request.compute(() => outlook.plan_for_goals())
 }

@@ -112,7 +112,7 @@ test "an id that's far out of range gets 404" {
     team = new_team()
     _ = team.propose(team.add_claim("a"), [])
     for id in [Int.min_value(), Int.max_value()] {
-      for report in ["", "/tree", "/remaining", "/unlocks", "/wordings"] {
+      for report in ["", "/tree", "/remaining", "/unlocks", "/wordings", "/plan"] {
         expect team.get("/claims/{id}{report}").status() == 404
       }
 

@@ -103,16 +103,26 @@ pub fn Sketch.expect_allows(self, targets: [Size], plan: Plan) {
   gaps = @plain_gaps() + @circular_gaps()
   all_waiting = List.filled_by(@waiting.size, at => Size(at))
   expect_list(plan.prove, gaps, id => @missed(targets, but(gaps, id) + @assumed, all_waiting))
-  expect_list(plan.review, all_waiting, at => @missed(targets, gaps + @assumed, but(all_waiting, at)))
+  expect_list(
+    plan.review,
+    all_waiting,
+    at => @missed(targets, gaps + @assumed, but(all_waiting, at)),
+  )
   expect_list(plan.assumes, @assumed, id => @missed(targets, gaps + but(@assumed, id), all_waiting))
 
   proved = plan.prove.map(entry => entry.index)
   reviewed = plan.review.map(entry => entry.index)
   assumed = plan.assumes.map(entry => entry.index)
   expect @missed(targets, proved + assumed, reviewed) == 0
-  for id in proved { expect @missed(targets, but(proved, id) + @assumed, all_waiting) > 0 }
+  for id in proved {
+    expect @missed(targets, but(proved, id) + @assumed, all_waiting) > 0
+  }
+
   if gaps.any(id => @missed(targets, @assumed + [id], all_waiting) == 0) { expect proved.size <= 1 }
-  for at in reviewed { expect @missed(targets, proved + @assumed, but(reviewed, at)) > 0 }
+  for at in reviewed {
+    expect @missed(targets, proved + @assumed, but(reviewed, at)) > 0
+  }
+
   for id in assumed {
     expect @missed(targets, proved + but(assumed, id), reviewed) > 0 and not @is_proved(id)
   }

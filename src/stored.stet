@@ -3,7 +3,7 @@ import error
 import sql { Row }
 import server/db { Tx }
 import ./access { Member }
-import ./analysis { Analysis }
+import ./analysis { Analysis, Outlook }
 import ./standing { Citation, Claim, Decision, Proof, Revisions }
 
 pub fn revisions(member: Member, edit tx: Tx) -> Revisions {
@@ -52,11 +52,20 @@ pub fn with_uses(member: Member, edit tx: Tx, rows: [ProofRow]) -> List<Proof> {
   })
 }
 
-pub fn analyzed(member: Member, edit tx: Tx) -> Analysis {
-  claims = tx.all<Claim>("select * from {access.claims(member)} order by id")
-  accepted = tx.all<ProofRow>(
-    "select * from {proof_rows(member)} accepted where decision = {Decision.accepted} order by id"
-  )
+fn all_claims(member: Member, edit tx: Tx) -> List<Claim> {
+  tx.all<Claim>("select * from {access.claims(member)} order by id")
+}
 
-  Analysis.of(claims, with_uses(member, edit tx, accepted))
+fn all_proofs(member: Member, edit tx: Tx, rows: sql.Rows<ProofRow>) -> List<Proof> {
+  with_uses(member, edit tx, tx.all<ProofRow>("select * from {rows} found order by id"))
+}
+
+pub fn analyzed(member: Member, edit tx: Tx) -> Analysis {
+  accepted = proof_rows(member).where("decision = {Decision.accepted}")
+  Analysis.of(all_claims(member, edit tx), all_proofs(member, edit tx, accepted))
+}
+
+pub fn outlook(member: Member, edit tx: Tx) -> Outlook {
+  live = proof_rows(member).where("decision in ({Decision.accepted}, {Decision.proposed})")
+  Outlook.of(all_claims(member, edit tx), all_proofs(member, edit tx, live))
 }

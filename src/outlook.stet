@@ -1,0 +1,55 @@
+// What a project could establish next. Waiting proofs are kept beside the analysis and never in it,
+// so they count toward nothing else.
+part of analysis
+
+pub type Outlook { pub readonly today: Analysis, waiting: List<Proof>, present: Revisions }
+
+pub fn Outlook.of(take claims: List<Claim>, take proofs: List<Proof>) -> Outlook {
+  present = Revisions { by_claim: claims.map(each => each.revision) }
+  waiting = proofs.filter(each => each.status(present) is :proposed | :suspended)
+  Outlook { today: Analysis.of(claims, proofs), waiting, present }
+}
+
+pub data ToProve is Json { id: Int, title: Text, circular: Bool, blocks: Int }
+pub data ToReview is Json { proof: Int, proves: Int, title: Text, status: ProofStatus, blocks: Int }
+pub data ToAssume is Json { id: Int, title: Text, blocks: Int }
+pub data Plan is Json { prove: List<ToProve>, review: List<ToReview>, assumes: List<ToAssume> }
+
+pub fn Outlook.plan_for_claim(self, id: Int) -> Plan {
+  require 1 <= id <= @today.claims.size
+
+  @plan([lemma_of(id)])
+}
+
+pub fn Outlook.plan_for_goals(self) -> Plan { @plan(@today.goals()) }
+
+fn Outlook.plan(self, targets: [Size]) -> Plan {
+  waiting = @waiting.map(rule_of)
+  kinds = gaps.find(@today.theory, waiting)
+  found = lemmas_where(@today.claims, each => kinds[lemma_of(each.id)] is not none)
+  chosen = planning.plan(@today.theory, @today.closure, waiting, found, targets)
+  Plan {
+    prove: chosen.prove.map(entry => ToProve {
+      id: id_of(entry.index),
+      title: @today.claims[entry.index].title,
+      circular: kinds[entry.index] is some(:circular),
+      blocks: entry.blocks,
+    }),
+    review: chosen.review.map(entry => @to_review(@waiting[entry.index], entry.blocks)),
+    assumes: chosen.assumes.map(entry => ToAssume {
+      id: id_of(entry.index),
+      title: @today.claims[entry.index].title,
+      blocks: entry.blocks,
+    }),
+  }
+}
+
+fn Outlook.to_review(self, source: Proof, blocks: Size) -> ToReview {
+  ToReview {
+    proof: source.id,
+    proves: source.proves.id,
+    title: @today.title(source.proves.id),
+    status: source.status(@present),
+    blocks,
+  }
+}

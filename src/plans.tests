@@ -1,0 +1,152 @@
+// The cases of the ticket that added plans.
+import keys
+import server/scenarios
+import ./helpers { Team, add_account, new_team, with_server }
+
+with scenarios
+with Keys, keys.KeyChecks = helpers.server_keys()
+
+fn team_with_claims(count: Int) -> Team {
+  team = new_team()
+  for id in 1..=count { expect team.add_claim("c{id}") == id }
+  team
+}
+
+fn Team.make_goal(self, id: Int) { expect @lead.put("{@path}/goals/{id}", "").status() == 204 }
+
+fn Team.withdraw(self, id: Int) { expect @lead.delete("{@path}/proofs/{id}").status() == 204 }
+
+// Writes a plan as the ticket does, as in "prove 2 (1); review 1 (1)".
+fn Team.plan(self, path: Str = "/claims/1/plan") -> Text {
+  reply = @get(path)
+  var lists = List<Text>()
+  for (list, key) in [("prove", "id"), ("review", "proof"), ("assumes", "id")] {
+    var entries = List<Text>()
+    for at in 0..reply.int_at("{list}.size") {
+      entry = "{reply.int_at("{list}.{at}.{key}")} ({reply.int_at("{list}.{at}.blocks")})"
+      is_circular = list == "prove" and reply.json_at("prove.{at}.circular") != "false"
+      entries.push(if is_circular { "{entry} circular" } else { entry })
+    }
+
+    if not entries.is_empty() { lists.push("{list} {entries.join(", ")}") }
+  }
+
+  lists.join("; ")
+}
+
+const empty_plan: Str = `{"prove":[],"review":[],"assumes":[]}`
+
+test "a plan finds the gaps that are several lemmas beneath the goals" {
+  with_server(() => {
+    team = team_with_claims(6)
+    for id in [1, 2] { team.make_goal(id) }
+    _ = (team.add_accepted(1, [3]), team.add_accepted(3, [4, 5]), team.add_accepted(2, [5, 6]))
+    expect team.plan("/plan") == "prove 5 (2), 4 (1), 6 (1)"
+    expect team.plan() == "prove 4 (1), 5 (1)"
+    expect team.plan("/claims/6/plan") == "prove 6 (1)"
+    for id in 4..=6 {
+      expect team.get("/ranking").json_at("items.{id - 1}")
+        == "\{\"id\":{id},\"title\":\"c{id}\",\"unlocks\":0\}"
+    }
+
+    for id in 4..=6 { _ = team.add_accepted(id, []) }
+    expect team.is_established(1) and team.is_established(2)
+    expect team.get("/plan").body == empty_plan
+  })
+}
+
+test "a plan takes one of two competing proofs, and one gap if that's enough" {
+  with_server(() => {
+    team = team_with_claims(5)
+    _ = (team.add_accepted(1, [3, 4, 2]), team.add_accepted(1, [5, 2]))
+    expect team.plan() is "prove 2 (1), 5 (0)" | "prove 2 (1), 3 (0), 4 (0)"
+
+    _ = team.add_accepted(2, [])
+    expect team.plan() == "prove 5 (0)"
+  })
+}
+
+test "a suspended proof is one to review, and a rejected one plays no part" {
+  with_server(() => {
+    team = team_with_claims(3)
+    _ = (team.add_accepted(1, [2]), team.add_accepted(2, [3]), team.add_accepted(3, []))
+    team.reword(2)
+    expect team.plan() == "review 1 (1), 2 (1)"
+    for id in [1, 2] {
+      expect team.get("/claims/1/plan").json_at("review.{id - 1}")
+        == "\{\"proof\":{id},\"proves\":{id},\"title\":\"c{id}\",\"status\":\"suspended\",\"blocks\":1\}"
+    }
+
+    expect not team.is_established(1)
+
+    expect team.review_now(team.reviewer, 2, "rejected").status() == 201
+    expect team.plan() == "prove 2 (1); review 1 (1)"
+  })
+}
+
+test "reviews come before a new proof, and a withdrawn proof plays no part" {
+  with_server(() => {
+    team = team_with_claims(3)
+    _ = (team.add_accepted(1, [2]), team.propose(1, [3]), team.propose(3, []))
+    expect team.plan() == "review 2 (0), 3 (0)"
+    expect team.get("/claims/1/plan").json_at("review.0")
+      == `{"proof":2,"proves":1,"title":"c1","status":"proposed","blocks":0}`
+    expect team.get("/claims/1/plan").text_at("review.1.status") == "proposed"
+
+    team.withdraw(3)
+    expect team.plan() is "prove 2 (0)" | "prove 3 (0); review 2 (0)"
+  })
+}
+
+test "a circle is a gap until it has a way out" {
+  with_server(() => {
+    team = team_with_claims(4)
+    _ = (team.add_accepted(1, [2]), team.add_accepted(2, [3]), team.add_accepted(3, [2]))
+    expect team.plan() is "prove 2 (0) circular" | "prove 3 (0) circular"
+
+    _ = team.add_accepted(3, [4])
+    expect team.get("/claims/1/plan").body
+      == `{"prove":[{"id":4,"title":"c4","circular":false,"blocks":1}],"review":[],"assumes":[]}`
+  })
+}
+
+test "a plan has no spare assumption, and none that's been reworded" {
+  with_server(() => {
+    team = team_with_claims(3)
+    for id in [2, 3] { team.assume(id) }
+    _ = (team.add_accepted(1, [2, 3]), team.add_accepted(1, [3]))
+    expect team.get("/claims/1/plan").body
+      == `{"prove":[],"review":[],"assumes":[{"id":3,"title":"c3","blocks":1}]}`
+
+    team.reword(3)
+    expect team.plan() is "prove 3 (1); review 2 (0)" | "prove 3 (1); review 1 (0); assumes 2 (0)"
+  })
+}
+
+test "a plan leaves out an assumption that's been proved from another" {
+  with_server(() => {
+    team = team_with_claims(4)
+    for id in [2, 3] { team.assume(id) }
+    _ = (team.add_accepted(1, [2, 4]), team.add_accepted(2, [3]))
+    expect team.plan() == "prove 4 (1); assumes 3 (0)"
+
+    team.withdraw(2)
+    expect team.plan() == "prove 4 (1); assumes 2 (1)"
+  })
+}
+
+test "a plan for no goals is empty, and only a member gets one, for a claim that exists" {
+  with_server(() => {
+    team = team_with_claims(1)
+    expect team.get("/plan").body == empty_plan
+    expect team.get("/claims/2/plan").status() == 404
+    outsider = add_account("outsider")
+    for path in ["/plan", "/claims/1/plan"] {
+      expect outsider.get("{team.path}{path}").status() == 404
+    }
+
+    team.make_goal(1)
+    _ = team.propose(1, [1])
+    expect team.plan("/plan") == "prove 1 (1) circular"
+  })
+}
