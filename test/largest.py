@@ -159,5 +159,6 @@ def check():
     call(bo, "DELETE", f"{at}/members/bo", status=204)
 
 
-with serving(PORT):
-    check()
+if __name__ == "__main__":
+    with serving(PORT):
+        check()
