@@ -15,8 +15,23 @@ fn has_all(closure: Closure, targets: [Size]) -> Bool {
 // Returns none if even all of them aren't enough.
 pub fn none_spare(theory: Theory, targets: [Size], given: [Size], offered: [Size]) -> List<Size>? {
   start = theory.granting(given)
-  if not has_all(start.granting(theory, offered, proof_only(given)), targets) { return none }
-  thinned(theory, targets, start, offered, proof_only(given))
+  with_all = start.granting(theory, offered, proof_only(given))
+  if not has_all(with_all, targets) { return none }
+
+  // Each lemma has one step, so this drops all but one of its rival rules without a trial.
+  is_used = used_by(theory, targets, with_all)
+  thinned(theory, targets, start, offered.filter(lemma => is_used[lemma]), proof_only(given))
+}
+
+// Marks the targets, and the premises of each step.
+fn used_by(theory: Theory, targets: [Size], closure: Closure) -> List<Bool> {
+  var is_used = List.filled(theory.size, false)
+  for target in targets { is_used[target] = true }
+  for step in closure.steps {
+    for premise in theory.rules[step.rule else continue].premises { is_used[premise] = true }
+  }
+
+  is_used
 }
 
 // This is Junker's QuickXplain. `start` has what follows from `given`.
