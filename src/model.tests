@@ -5,6 +5,9 @@ import keys
 import random
 import server/scenarios { TestClient, kill, start }
 import ./helpers { Team, expect_own_wording, new_team, with_server }
+import ./logic { Rule }
+import ./planning { Entry, Plan }
+import ./sketch { Sketch, rule }
 
 with scenarios
 with Keys, keys.KeyChecks = helpers.server_keys()
@@ -44,6 +47,8 @@ data ModelProof {
 
 fn ModelProof.counts(self) -> Bool { @status == "accepted" }
 
+fn ModelProof.rule(self) -> Rule { rule(@proves - 1, @uses.map(id => Size(id - 1))) }
+
 data Model {
   team: Team,
   claim_count: Int = 0,
@@ -79,6 +84,13 @@ fn Model.waited_for(self, id: Int) -> List<Int> {
   }
 
   found.keys().sorted()
+}
+
+// The numbers of the proofs that await review.
+fn Model.waiting(self) -> List<Int> {
+  List
+    .filled_by(@proofs.size, at => at + 1)
+    .filter(number => @proofs[number - 1].status is "proposed" | "suspended")
 }
 
 // ## Acting on both
@@ -319,6 +331,70 @@ fn Model.check_ranking(edit self) {
   }
 }
 
+// Checks that the plan at this path is one that the ticket allows, and returns it. A sketch numbers
+// its claims and its waiting proofs from 0.
+fn Model.check_plan(self, path: Str, targets: [Int]) -> Plan {
+  waiting = @waiting()
+  project = Sketch {
+    size: @claim_count,
+    accepted: @proofs.filter(each => each.counts()).map(each => each.rule()),
+    waiting: waiting.map(number => @proofs[number - 1].rule()),
+    assumed: @assumed.map(id => Size(id - 1)),
+  }
+
+  reply = @team.get(path)
+  var plan = Plan { prove: [], review: [], assumes: [] }
+  for at in 0..reply.int_at("prove.size") {
+    id = reply.int_at("prove.{at}.id")
+    expect reply.text_at("prove.{at}.title") == @title(id)
+    expect reply.json_at("prove.{at}.circular") == "{project.circular_gaps().has(id - 1)}"
+    plan.prove.push(Entry { index: id - 1, blocks: reply.int_at("prove.{at}.blocks") })
+  }
+
+  for at in 0..reply.int_at("review.size") {
+    number = reply.int_at("review.{at}.proof")
+    source = @proofs[number - 1]
+    expect reply.int_at("review.{at}.proves") == source.proves
+    expect reply.text_at("review.{at}.title") == @title(source.proves)
+    expect reply.text_at("review.{at}.status") == source.status
+    index = waiting.find(number) else panic("proof {number} isn't waiting")
+    plan.review.push(Entry { index, blocks: reply.int_at("review.{at}.blocks") })
+  }
+
+  for at in 0..reply.int_at("assumes.size") {
+    id = reply.int_at("assumes.{at}.id")
+    expect reply.text_at("assumes.{at}.title") == @title(id)
+    plan.assumes.push(Entry { index: id - 1, blocks: reply.int_at("assumes.{at}.blocks") })
+  }
+
+  project.expect_allows(targets.map(id => Size(id - 1)), plan)
+  plan
+}
+
+fn Model.check_plans(self) {
+  for id in 1..=@claim_count { _ = @check_plan("/claims/{id}/plan", [id]) }
+  _ = @check_plan("/plan", @goals.keys())
+}
+
+// Really does the plan's tasks, and stops allowing each assumption that it doesn't list.
+fn Model.follow_plan(edit self) {
+  (plan, waiting) = (@check_plan("/plan", @goals.keys()), @waiting())
+  newcomer = @team.add_member("newcomer", "reviewer")
+  for entry in plan.prove { @apply(:propose_and_accept(Pick(entry.index), [])) }
+  for entry in plan.review {
+    expect @team.review_now(newcomer, waiting[entry.index], "accepted").status() == 201
+    @proofs[waiting[entry.index] - 1].status = "accepted"
+  }
+
+  for id in @assumed.keys() {
+    if not plan.assumes.any(entry => entry.index == id - 1) { @apply(:stop_assuming(Pick(id - 1))) }
+  }
+
+  for goal in @goals { expect @team.is_established(goal) }
+  after = @check_plan("/plan", @goals.keys())
+  expect after.prove.is_empty() and after.review.is_empty()
+}
+
 // ## Histories
 
 // A project with four claims, of which three are goals.
@@ -353,12 +429,15 @@ fn check_history(history: [(Project, Action)]) {
     for at, (project, action) in history {
       models[Int(project)].apply(action)
       for edit model in models { model.check_lists() }
+      if at % 8 == 7 { models[Int(project)].check_plans() }
       if at % 4 == 3 { models[Int(project)].check_reports() }
     }
 
     for edit model in models {
+      model.check_plans()
       model.check_reports()
       model.check_ranking()
+      model.follow_plan()
     }
   })
 }

@@ -1,6 +1,7 @@
-// The cases of the ticket that added plans.
+// The cases of the ticket that added plans. model.tests checks plans for generated histories.
 import keys
-import server/scenarios
+import server/scenarios { kill, start }
+import server/test_db
 import ./helpers { Team, add_account, new_team, with_server }
 
 with scenarios
@@ -148,5 +149,36 @@ test "a plan for no goals is empty, and only a member gets one, for a claim that
     team.make_goal(1)
     _ = team.propose(1, [1])
     expect team.plan("/plan") == "prove 1 (1) circular"
+  })
+}
+
+fn saved_rows() -> List<List<List<Text?>>> {
+  [
+    test_db.rows("select * from claim"),
+    test_db.rows("select * from proof"),
+    test_db.rows("select * from premise"),
+    test_db.rows("select * from review"),
+  ]
+}
+
+test "asking for a plan changes nothing, and every member gets the same one, even after a restart" {
+  with_server(() => {
+    team = team_with_claims(5)
+    team.make_goal(1)
+    team.assume(5)
+    _ = (team.propose(1, [2, 5]), team.propose(1, [3, 5]), team.add_accepted(3, [4]))
+    reports = ["/claims", "/proofs", "/goals", "/ranking", "/claims/1/tree", "/claims/2/unlocks"]
+    (rows, shown) = (saved_rows(), reports.map(path => team.get(path).body))
+
+    plan = team.get("/plan")
+    expect ["prove", "review", "assumes"].all(list => plan.int_at("{list}.size") == 1)
+    kill()
+    start([])
+    for member in [team.lead, team.reviewer, team.researcher] {
+      expect member.get("{team.path}/plan").body == plan.body
+    }
+
+    expect saved_rows() == rows and reports.map(path => team.get(path).body) == shown
+    expect not team.is_established(1) and team.get("/claims/2/unlocks").json_at("goals") == "[]"
   })
 }

@@ -1,4 +1,4 @@
-// Each test races two writes, of which the later has to see the earlier. A simulation of the whole
+// Most tests race two writes, of which the later has to see the earlier. A simulation of the whole
 // server only has time for about ten orders. But in a scene each trip to the database takes a few
 // milliseconds, so these slide one write past the other, a millisecond at a time.
 import keys
@@ -11,18 +11,26 @@ with Keys, keys.KeyChecks = helpers.server_keys()
 
 const max_head_start = 50
 
-// Returns the two statuses. If the head start is negative, it's the second call's.
+// If the head start is negative, it's the second call's.
+fn race_for_replies(
+  head_start: Duration,
+  first: concurrent fn() -> Reply,
+  second: concurrent fn() -> Reply,
+) -> List<Reply> {
+  tasks.map_index(2, i => {
+    wait(max(if i == 0 { 0s - head_start } else { head_start }, 0s))
+    if i == 0 { first() } else { second() }
+  })
+}
+
+// Returns the two statuses.
 fn race(
   head_start: Duration,
   first: concurrent fn() -> Reply,
   second: concurrent fn() -> Reply,
 ) -> (Int, Int) {
-  statuses = tasks.map_index(2, i => {
-    wait(max(if i == 0 { 0s - head_start } else { head_start }, 0s))
-    if i == 0 { first().status() } else { second().status() }
-  })
-
-  (statuses[0], statuses[1])
+  replies = race_for_replies(head_start, first, second)
+  (replies[0].status(), replies[1].status())
 }
 
 // Runs a round for each head start. Between them, they have to end in both of the two ways.
@@ -149,5 +157,33 @@ test "an assumption never lands on a wording that came in meanwhile" {
 
     expect not team.is_established(id)
     statuses
+  })
+}
+
+// A rejection records the present wordings. So the proof's row from before it, with its uses from
+// after, would be a proof that counts, and the plan would be to prove its lemma alone.
+test "a plan is of one moment, though a suspended proof is rejected while it's read" {
+  set_time_limit(5m)
+  with_server(() => {
+    team = new_team()
+    (goal, lemma) = (team.add_claim("goal"), team.add_claim("lemma"))
+    path = "/claims/{goal}/plan"
+    var saw_rejection = Set<Bool>()
+    for ms in -max_head_start..=max_head_start {
+      id = team.add_accepted(goal, [lemma])
+      team.reword(lemma)
+      (before, version) = (team.get(path).body, team.version(id))
+      replies = race_for_replies(
+        1ms * ms,
+        () => team.get(path),
+        () => team.review(team.reviewer, id, "rejected", version),
+      )
+
+      after = team.get(path).body
+      expect before != after and (replies[0].body == before or replies[0].body == after)
+      saw_rejection.add(replies[0].body == after)
+    }
+
+    expect saw_rejection.size == 2
   })
 }
