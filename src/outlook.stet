@@ -2,9 +2,18 @@
 // so they count toward nothing else.
 part of analysis
 
+// It's proposed, or has been suspended.
+spec fn waits(source: Proof, claims: [Claim]) -> Bool {
+  source.decision is :proposed or (source.decision is :accepted and not counts(source, claims))
+}
+
 pub type Outlook { pub readonly today: Analysis, waiting: List<Proof>, present: Revisions }
 
 pub fn Outlook.of(take claims: List<Claim>, take proofs: List<Proof>) -> Outlook {
+  claim result.today.claims == old claims
+  claim result.today.proofs == (old proofs).filter(source => counts(source, old claims))
+  claim result.waiting == (old proofs).filter(source => waits(source, old claims))
+
   present = Revisions { by_claim: claims.map(each => each.revision) }
   waiting = proofs.filter(each => each.status(present) is :proposed | :suspended)
   Outlook { today: Analysis.of(claims, proofs), waiting, present }
@@ -24,10 +33,12 @@ pub fn Outlook.plan_for_claim(self, id: Int) -> Plan {
 pub fn Outlook.plan_for_goals(self) -> Plan { @plan(@today.goals()) }
 
 fn Outlook.plan(self, targets: [Size]) -> Plan {
+  proved require every target in targets { target < @today.claims.size }
+
   waiting = @waiting.map(rule_of)
   kinds = gaps.find(@today.theory, waiting)
-  found = lemmas_where(@today.claims, each => kinds[lemma_of(each.id)] is not none)
-  chosen = planning.plan(@today.theory, @today.closure, waiting, found, targets)
+  found = gaps.lemmas(kinds)
+  chosen = planning.Aim { today: @today.theory, waiting, gaps: found, targets }.plan(@today.closure)
   Plan {
     prove: chosen.prove.map(entry => ToProve {
       id: id_of(entry.index),

@@ -1,22 +1,19 @@
 import random
-import ./gaps as gap_finder
+import ./gaps
 import ./sketch { Sketch, rule }
 
 fn checked_plan(project: Sketch, targets: [Size]) -> Plan {
   today = project.today()
-  kinds = gap_finder.find(today, project.waiting)
-  gaps = project.claims().filter(lemma => kinds[lemma] is not none)
-  found = plan(today, today.closure(), project.waiting, gaps, targets)
+  all_gaps = gaps.lemmas(gaps.find(today, project.waiting))
+  found = Aim { today, waiting: project.waiting, gaps: all_gaps, targets }.plan(today.closure())
   project.expect_allows(targets, found)
   found
 }
 
-fn indexes(list: [Entry]) -> List<Size> { list.map(entry => entry.index) }
-
 test "one gap is chosen over several, whichever comes first" {
   (alone, a, b) = each((1, 2, 3), (2, 1, 3), (3, 1, 2))
   project = Sketch { size: 4, accepted: [rule(0, [a, b]), rule(0, [alone])] }
-  expect indexes(checked_plan(project, [0]).prove) == [Size(alone)]
+  expect checked_plan(project, [0]).prove == [Entry { index: alone, blocks: 0 }]
 }
 
 test "an assumption saves a review, and a review saves a new proof" {
