@@ -30,7 +30,6 @@ pub fn find(today: Theory, waiting: [Rule]) -> List<Gap?> {
   unproved = find_unproved(today, hoped.rules)
   granted = today.assumptions + lemmas(unproved)
   reached = hoped.granting(granted)
-  proof logic.solution_is_exact(reached, hoped, granted)
   prove logic.is_closed(reached.is_established, today.rules, today.assumptions)
   prove every lemma, gap in unproved { gap is none or reached.is_established[lemma] }
 

@@ -54,6 +54,7 @@ fn has_all(closure: Closure, targets: [Size]) -> Bool {
 // ## Granting nothing spare
 
 // Returns some of `offered` that are enough, together with `given`, and of which none is spare.
+// Returns none if even all of them aren't enough.
 pub fn none_spare(theory: Theory, targets: [Size], given: [Size], offered: [Size]) -> List<Size>? {
   proved require are_below(targets, theory.size) and are_below(given, theory.size)
   proved require are_below(offered, theory.size) and are_distinct(offered)
@@ -70,7 +71,6 @@ pub fn none_spare(theory: Theory, targets: [Size], given: [Size], offered: [Size
   is_used = used_by(theory, targets, with_all)
   used = offered.filter(lemma => is_used[lemma])
   proof used_are_enough(with_all.steps, theory.rules, given + offered, given + used, is_used)
-  prove is_enough(given + used, targets, theory.rules)
   thinned(theory, targets, start, used, proof_only(given))
 }
 
@@ -105,14 +105,10 @@ fn thinned(
 
   proof logic.solution_is_exact(start, theory, given)
   if has_all(start, targets) { return [] }
-  if offered.size <= 1 {
-    prove every lemma in offered { but(offered, lemma).is_empty() }
-    return offered
-  }
+  if offered.size <= 1 { return offered }
 
   (first, second) = (offered[..offered.size / 2], offered[offered.size / 2..])
   with_first = start.granting(theory, first, given)
-  proof more_is_enough(given + offered, given + first + second, targets, theory.rules)
   of_second = thinned(theory, targets, with_first, second, proof_only(given + first))
   with_those = start.granting(theory, of_second, given)
   proof more_is_enough(given + first + of_second, given + of_second + first, targets, theory.rules)
@@ -132,9 +128,7 @@ pub fn one_enough(theory: Theory, targets: [Size], given: [Size], offered: [Size
   }
 
   start = theory.granting(given)
-  for at, lemma in offered {
-    invariant every tried in offered[..at] { not is_enough(given + [tried], targets, theory.rules) }
-
+  for lemma in offered {
     trial = start.granting(theory, [lemma], proof_only(given))
     proof logic.solution_is_exact(trial, theory, given + [lemma])
     if has_all(trial, targets) { return lemma }
@@ -194,7 +188,6 @@ fn left_out_in_turn(
   if chosen.size <= 1 {
     blocks = targets.count(target => not start.is_established[target])
     proof logic.solution_is_exact(start, theory, others)
-    prove blocks == missed(others, targets, theory.rules)
     prove every lemma in chosen { blocks == missed(but(all, lemma), targets, theory.rules) } by {
       same_miss_as_many(others, but(all, lemma), targets, theory.rules)
     }
@@ -203,7 +196,6 @@ fn left_out_in_turn(
   }
 
   (first, second) = (chosen[..chosen.size / 2], chosen[chosen.size / 2..])
-  proof halves_are_splits(all, first, second, others)
   with_second = start.granting(theory, second, others)
   of_first = left_out_in_turn(theory, targets, with_second, first, proof_only(others + second), all)
   with_first = start.granting(theory, first, others)

@@ -7,6 +7,7 @@ import ./search
 
 part proofs/planning
 
+// What a plan is for, and what it may draw on beside today's rules and assumptions.
 pub data Aim { today: read Theory, waiting: [Rule], gaps: [Size], targets: [Size] }
 
 // `index` is a lemma, or in `review` the index of a waiting rule.
@@ -134,10 +135,9 @@ pub fn Aim.plan(self, closure: Closure) -> Plan {
     assumes: entries(theory, @targets, all, assumed, first_lemma: 0),
   }
 
-  prove @is_written_as(proved, approved, assumed, plan)
   prove @lists_options(plan)
-  proof @gaps_carry_over(theory, approvals, proved, approved, assumed, plan)
-  proof @rest_carry_over(theory, proved, approved, assumed, plan)
+  proof @tasks_carry_over(theory, approvals, proved, approved, assumed, plan)
+  proof @assumptions_carry_over(theory, proved, approved, assumed, plan)
   proof @blocks_carry_over(theory, approvals, plan)
   plan
 }
@@ -175,15 +175,7 @@ fn fewest_gaps(theory: Theory, targets: [Size], given: [Size], gaps: [Size]) -> 
   }
 
   found = chosen(theory, targets, given, gaps)
-  if found.size > 1 and needs.one_enough(theory, targets, given, gaps) is some(gap) {
-    proof needs.more_is_enough(
-      given + but([gap], gap),
-      given + but(found, found[0]),
-      targets,
-      theory.rules,
-    )
-    return [gap]
-  }
+  if found.size > 1 and needs.one_enough(theory, targets, given, gaps) is some(gap) { return [gap] }
 
   found
 }

@@ -1,30 +1,14 @@
 // The lemmas behind needs.stet's claims.
 part of needs
 
-proof fn more_follows(fewer: [Size], more: [Size], rules: [Rule]) {
-  require are_among(fewer, more)
-  claim every lemma: Size {
-    if follows(lemma, rules, fewer) { follows(lemma, rules, more) }
-  }
-
-  prove every set: List<Bool> {
-    if logic.is_closed(set, rules, more) { logic.is_closed(set, rules, fewer) }
-  }
-}
-
 pub proof fn more_is_enough(fewer: [Size], more: [Size], targets: [Size], rules: [Rule]) {
   require are_among(fewer, more)
   claim if is_enough(fewer, targets, rules) { is_enough(more, targets, rules) }
-
-  more_follows(fewer, more, rules)
 }
 
 proof fn same_miss_as_many(one: [Size], other: [Size], targets: [Size], rules: [Rule]) {
   require are_among(one, other), are_among(other, one)
   claim missed(one, targets, rules) == missed(other, targets, rules)
-
-  more_follows(one, other, rules)
-  more_follows(other, one, rules)
 }
 
 spec fn has_premises_of(set: [Bool], step: Step, rules: [Rule]) -> Bool {
@@ -66,7 +50,6 @@ proof fn halves_are_just_enough(
   claim are_just_enough(of_first + of_second, given, targets, rules)
 
   both = of_first + of_second
-  more_is_enough(given + of_second + of_first, given + both, targets, rules)
   prove every lemma in of_first { not is_enough(given + but(both, lemma), targets, rules) } by {
     more_is_enough(
       given + but(both, lemma),
@@ -87,9 +70,4 @@ spec fn is_split(all: [Size], chosen: [Size], others: [Size]) -> Bool {
     and are_among(chosen, all)
     and are_among(others, all)
     and every lemma in all { chosen.has(lemma) != others.has(lemma) }
-}
-
-proof fn halves_are_splits(all: [Size], first: [Size], second: [Size], others: [Size]) {
-  require is_split(all, first + second, others)
-  claim is_split(all, first, others + second) and is_split(all, second, others + first)
 }

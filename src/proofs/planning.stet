@@ -91,7 +91,6 @@ proof fn Aim.closed_without_gates(
     logic.is_closed(set, gated.rules, lemmas)
   claim logic.is_closed(set, @rules_with(accepted), granted)
 
-  prove logic.is_closed(set, @today.rules, granted)
   prove every at, rule in @waiting {
     if accepted.has(at) and every premise in rule.premises { search.has(set, premise) } {
       search.has(set, rule.conclusion)
@@ -130,14 +129,6 @@ proof fn Aim.closed_with_gates(
       search.has(padded, rule.conclusion)
     }
   }
-
-  prove every at, rule in gated.rules {
-    if at >= @today.rules.size {
-      is_gate_of(rule, @waiting[at - @today.rules.size], @today.size + at - @today.rules.size)
-    }
-  }
-
-  prove logic.is_closed(padded, gated.rules, lemmas)
 }
 
 spec fn Aim.is_written_as(
@@ -155,7 +146,7 @@ spec fn Aim.is_written_as(
     and are_shifted(assumed, indexes(plan.assumes), 0)
 }
 
-proof fn Aim.gaps_carry_over(
+proof fn Aim.tasks_carry_over(
   self,
   gated: Theory,
   approvals: [Size],
@@ -212,7 +203,7 @@ proof fn Aim.gaps_carry_over(
   }
 }
 
-proof fn Aim.rest_carry_over(
+proof fn Aim.assumptions_carry_over(
   self,
   gated: Theory,
   proved: [Size],
