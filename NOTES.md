@@ -56,9 +56,6 @@ None.
   Apart from that, a tree needn't be the smallest, and neither it nor the lists drawn from it need
   have the fewest assumptions.
 - A proof that's still missing something changes no tree.
-- A plan asks for a new proof only as a last resort: none of its gaps could be left out, even with
-  every waiting proof accepted and every assumption allowed. If one gap would then be enough, it has
-  at most one.
 - A plan asks for no review that allowing more of the lead's assumptions would save.
 - A plan leaves out an assumption that's already been proved, as a tree does. That goes by the proofs
   that count today, and not by those that the plan asks for.

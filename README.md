@@ -2,7 +2,8 @@
 
 An HTTP service on Postgres that tracks competing proofs of interdependent lemmas. It works out what
 is established, gives a supporting tree for each result, shows what each goal still assumes, and
-ranks the open lemmas by how many goals each would finish. NOTES.md has its rules.
+ranks the open lemmas by how many goals each would finish. It also plans what to prove and review
+next. NOTES.md has its rules.
 
 ## Running it
 
@@ -101,7 +102,7 @@ The rest are under `/projects/:project`, where anyone but a member gets 404. A m
 - A project can have 10,000 claims, and 25,000 proofs that aren't withdrawn, with 100,000 uses
   between them. A title can have 200 characters, a statement or a comment 20,000, and an argument
   50,000. At those quotas a read took about 0.3 s, and a ranking 13 s where every lemma unlocks all
-  the others.
+  the others. The slowest plan that we could set up took 5 s, or 0.5 s with only 600 claims.
 
 ### Plans
 A plan's targets are one claim, or all of the goals. Once its tasks are done, every target follows
@@ -128,6 +129,7 @@ another may have fewer tasks. An unchanged project gets the same one each time.
 ### Proved
 These hold for any claims and proofs that are read from the database, and any call that returns. The
 claims are in src/analysis.stet and src/standing.stet, and rest on src/logic.stet and src/search.stet.
+Those about plans are in src/planning.stet, src/gaps.stet and src/outlook.stet.
 - A claim is established exactly when it follows from the assumptions by the proofs that count.
   Claims that support only each other never are.
 - A proof counts exactly when it's accepted, and every claim that it proves or uses is still at the
@@ -149,6 +151,16 @@ claims are in src/analysis.stet and src/standing.stet, and rest on src/logic.ste
 - The ranking has each open claim once, highest count first, and then by id. Each count is exactly
   the number of open goals that would follow if a proof of that claim, needing nothing else, were
   accepted, and `/unlocks` lists exactly those goals.
+- With a plan's tasks done, every target follows from its `assumes` alone. Leave out any one task, and
+  some target stays open. Leave out any one assumption, and some target doesn't follow from the rest.
+  No gap could be left out even with every waiting proof and assumption, and if one gap would then be
+  enough, there's at most one. It lists no assumption that a tree has to leave out as proved.
+- A plan only lists gaps, waiting proofs and assumptions that count, each once, with the highest
+  `blocks` first. Every `blocks` is exact, given the gaps that were found.
+- The waiting proofs are exactly the proposed and suspended ones, and none of them counts. Every gap
+  is open, and those that aren't circular are exactly the open claims with no accepted or waiting
+  proof. Finding the circular ones is only tested. That the gaps are enough to make a plan is checked
+  on every call, which would otherwise get 500.
 - A proof's `version` is the same as before exactly when it hasn't been reviewed, and none of its
   claims has been reworded. That relies on the database's rules below, that a proof keeps its claims
   and no count falls. The review route only saves a verdict that gives the version which it has just
@@ -164,6 +176,8 @@ claims are in src/analysis.stet and src/standing.stet, and rest on src/logic.ste
 
 The proofs stop at the SQL, and at the JSON. They don't cover which rows are loaded or saved, which
 goals are on a page, the ranking's `limit`, or the titles and revisions that are shown beside ids.
+For a plan they don't cover passing in its targets, gaps and waiting proofs, or turning its entries
+back into ids, with their `circular` and `status`.
 
 ### Checked by the database on every write
 These are checked at run time, for any route's or other program's insert, update or delete
@@ -188,7 +202,11 @@ These are checked at run time, for any route's or other program's insert, update
 - **Saving and loading rows, and the replies.** src/model.tests runs generated histories in two
   projects, on the server and on a plain model. It compares claims, proofs' statuses and versions,
   who may accept them, trees, `/remaining` and `/goals`, and accepts each ranked lemma to see that its
-  count comes true.
+  count comes true. It checks plans too, and then does the last one's tasks to see that every goal is
+  established.
+- **Circular gaps.** src/gaps.tests and src/planning.tests compare thousands of small random projects
+  with a slow model, which is src/sketch.tests.
+- **That asking for a plan changes nothing, and gets the same one each time** (src/plans.tests).
 - **That a proof which is missing something changes no tree.** src/logic.tests tries generated ones.
 - **Roles, and keeping projects apart.** src/access.tests tries every project's route as each role
   and as an outsider. It also runs a scene with and without a project's contents, and compares all
@@ -196,7 +214,10 @@ These are checked at run time, for any route's or other program's insert, update
   chooses members.
 - **Races and retries.** src/races.tests slides a review past a rewording (the reviewer's own too), a
   withdrawal, another review, a demotion and the reviewer's leaving, and an assumption past a
-  rewording, at 101 offsets each. That's on one simulated server. test/two_copies.py races a retry,
-  two proofs, and a review and a rewording (again the reviewer's own too), across two real copies.
+  rewording, at 101 offsets each. It also slides a rejection past a plan, which has to be of one
+  moment. That's on one simulated server. test/two_copies.py races a retry, two proofs, and a review
+  and a rewording (again the reviewer's own too), across two real copies.
 - **The quotas.** test/largest.py runs the built server at them, and needs `psql`. If there's
-  `valgrind`, it repeats the reads under that, as a slower machine.
+  `valgrind`, it repeats the reads under that, as a slower machine. test/largest_plans.py times plans
+  in six hard shapes with 600 claims, and in the slowest at the quotas, while other requests go on.
+  slow/plans.py tries all six at the quotas, and has to be run by hand.

@@ -131,7 +131,7 @@ def check():
     assert {claim["status"] for claim in call(ann, "GET", f"{at}/claims")["items"]} == {"open"}
     assert len(call(ann, "GET", f"{at}/proofs?proves=1")["items"]) == 4
     assert call(ann, "GET", f"{at}/proofs?uses=1")["items"]
-    reads = ["claims", "proofs", "claims/1/unlocks", "claims/1/remaining", "goals"]
+    reads = ["claims", "proofs", "claims/1/unlocks", "claims/1/remaining", "goals", "plan"]
     read_on_a_slower_machine(ann, [f"{at}/{read}" for read in reads])
 
     call(ann, "PUT", f"{at}/assumptions/1", {"revision": 1}, 204)
