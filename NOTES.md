@@ -1,7 +1,9 @@
 # Notes
 
 ## Open questions
-None.
+- Whose "own" is a proof that's been handed over? The ticket doesn't say. If it were only the new
+  author's, a lead could propose a proof, hand it to anyone and accept it alone, against rules 5 and 8.
+  So for now it's also its proposer's, for good. Someone who only held it in between may accept it.
 
 ## Rules that must always hold
 1. A claim is established exactly when it follows from the lead's assumptions by accepted proofs.
@@ -12,13 +14,13 @@ None.
    names it, and a claim with another sound proof stays established. A verdict is only for the
    version that its reviewer read.
 4. An unlock count is exactly the number of goals that become established when that lemma is accepted.
-5. Only a reviewer or a lead accepts a proof, and nobody accepts their own. Only a lead declares
-   assumptions and goals.
+5. Only a reviewer or a lead accepts a proof, and nobody accepts their own: one that they proposed,
+   or whose author they are at the time. Only a lead declares assumptions and goals.
 6. Nobody outside a project sees or changes any of it.
 7. What a claim is shown to assume and to lack is all that it does. An established claim follows from
    its listed assumptions alone.
 8. Every new acceptance has a second person behind it: each wording that it's for was either cited by
-   the proof's author, or written by someone other than the reviewer. That's so whatever order
+   whoever proposed the proof, or written by someone other than the reviewer. That's so whatever order
    requests arrive in.
 9. Only a lead changes a title, a role, or anyone else's membership.
 10. A plan is true of the project at one moment: doing its tasks establishes every target from its
@@ -26,6 +28,8 @@ None.
 11. Every `blocks` is exactly the number of targets that wouldn't follow without that entry, even
     given every other gap, waiting proof and assumption in the project.
 12. Asking for a plan changes nothing. A waiting proof counts toward no status, tree or unlock.
+13. Only a lead or a proof's present author hands it over, and only to a present member.
+14. Handing a proof over changes no claim's status, and no tree, unlock count or plan.
 
 ## Other rules
 - A project always has a lead. A change that would leave it none gets 409.
@@ -44,6 +48,12 @@ None.
   never helps, but may not list a claim twice.
 - Withdrawing a proof is final, and works on an accepted one too. Rejecting isn't: the latest review
   decides.
+- A proof's new author may have any role, and isn't asked first. Its former author needn't be a member.
+- A proof may be handed to the reviewer who accepted it. That acceptance stands, since the proof wasn't
+  theirs when they gave it, but they can't review it again while they're its author.
+- Whoever proposed a proof may reject it once it has another author, if their role allows.
+- Handing a proof to its present author is refused like any other handover, if it's withdrawn or
+  they've left.
 - Whoever wrote a claim's present wording can't accept a proof that proves or uses it, and that was
   proposed before that wording. No review in between lifts that. They may still reject it, and may
   accept one that's proposed afresh.
