@@ -21,15 +21,16 @@ limits for each one. Nothing limits a caller's rate, or their projects, wordings
 proofs. So one account can slow the service for everyone, fill its database, or use up a project's
 claims for good. The rules that take a second person count accounts, so give each person only one.
 
-When you upgrade from a build that didn't save the revisions that a proof was proposed for, stop its
+When you upgrade from a build that didn't save a proof's proposer apart from its author, stop its
 copies first. The database refuses their proofs once it's migrated, and that build won't start again.
 The upgrade took 3 s for a project at the quotas. It stops at `check_review_number` or
 `check_unreviewed_proof` if another program has saved a review numbered below 1, or a verdict with no
 review. Repair those rows first.
 
-Verdicts from before that upgrade stand, even where a reviewer accepted their own rewording. An older
-proof is taken to have been proposed for the revisions that it records at the upgrade. So a rewording
-that it had already been reviewed for, with either verdict, doesn't stop its writer accepting it.
+A still older build didn't save the revisions that a proof was proposed for. Its verdicts stand, even
+where a reviewer accepted their own rewording, and its proofs are taken to have been proposed for the
+revisions that they record at the upgrade. So a rewording that one had already been reviewed for, with
+either verdict, doesn't stop its writer accepting it.
 
 Here Ann proves a theorem from a lemma, Bo accepts that, and Ann then allows the lemma as an assumption:
 

@@ -168,14 +168,14 @@ pub fn claims_for_lead(member: Member) -> sql.Writable<Claims> {
 pub fn wordings(member: Member) -> sql.Writable<Wordings> { Wordings.writable(member.project) }
 
 // ## Proofs
-// What a proof argues, and which wordings it was proposed for, never change.
+// What a proof argues, who proposed it, and for which wordings, never change.
 
 pub type Proofs {}
 
 Proofs is tables.OfTenant {
   name = "proof"
   tenant_column = "project"
-  fixed = ["claim_id", "proposed_revision", "use_count", "argument", "author"]
+  fixed = ["claim_id", "proposed_revision", "use_count", "argument", "proposer", "author"]
 }
 
 pub type Premises {}

@@ -308,5 +308,29 @@ pub Migrations is db.Schema {
               where project = premise.project and claim_id = premise.claim_id and revision = premise.revision))
         """,
     ),
+
+    // ## A proof keeps its proposer, who can never accept it
+
+    // No older proof has changed hands, so its author proposed it.
+    db.step(
+      "add_proof_proposer",
+      """
+        alter table proof add proposer text;
+        update proof set proposer = author;
+        set constraints all immediate;
+        alter table proof alter proposer set not null
+        """,
+    ).block_rollback(),
+    db_rules.on_update("proposer_is_final", "proof", "new.proposer = old.proposer"),
+    db_rules.always(
+      "not_accepted_by_its_proposer",
+      "proof",
+      """
+        decision <> 'accepted' or exists (
+          select 1 from review
+          where project = proof.project and proof_id = proof.id and number = proof.review_count
+            and verdict = 'accepted' and reviewer <> proof.proposer)
+        """,
+    ),
   ]
 }

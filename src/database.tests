@@ -104,6 +104,19 @@ test "no acceptance is for a wording that its reviewer wrote and its author didn
   })
 }
 
+test "no proof is accepted by its proposer, whoever its author is" {
+  with_server(() => {
+    _ = new_team().add_claim("a")
+    expect_refused("not_accepted_by_its_proposer", [
+      "insert into proof select project, 1, 1, 1, 0, 'so', 'eve', 'accepted', 1, 1, 'team-lead' from claim",
+      """
+        insert into review (project, proof_id, number, version, verdict, reviewer, comment)
+        select project, id, 1, 1, 'accepted', proposer, '' from proof
+        """,
+    ])
+  })
+}
+
 // The rules take a count of 0 to mean that a proof has had no review.
 test "a proof has no verdict without a review that it counts" {
   with_server(() => {
@@ -146,6 +159,7 @@ test "a proof keeps its argument, its claims and its reviews" {
         "proof_only_moves_forward",
         "update proof set decision = 'accepted', review_count = 1 where id = 1",
       ),
+      ("proposer_is_final", "update proof set proposer = 'eve'"),
       ("premise_only_moves_forward", "update premise set claim_id = 1"),
       (
         "proof_has_its_premises",
@@ -153,7 +167,7 @@ test "a proof keeps its argument, its claims and its reviews" {
       ),
       (
         "proof_has_its_premises",
-        "insert into proof select project, 3, 1, 1, 1, 'so', 'eve', 'proposed', 0, 1 from claim where id = 1",
+        "insert into proof select project, 3, 1, 1, 1, 'so', 'eve', 'proposed', 0, 1, 'eve' from claim where id = 1",
       ),
       ("review_is_final", "update review set version = version + 1 where number = 1"),
       ("review_is_kept", "delete from review where number = 1"),
@@ -175,10 +189,10 @@ test "a proof keeps the revisions that it was proposed for, which can't be futur
     expect_refused("proof_citation_is_final", ["update proof set proposed_revision = 2"])
     expect_refused("premise_citation_is_final", ["update premise set proposed_revision = 2"])
     expect_refused("proof_cited_a_wording", [
-      "insert into proof select project, 2, 1, 2, 0, 'so', 'eve', 'proposed', 0, 3 from proof",
+      "insert into proof select project, 2, 1, 2, 0, 'so', 'eve', 'proposed', 0, 3, 'eve' from proof",
     ])
     expect_refused("premise_cited_a_wording", [
-      "insert into proof select project, 2, 1, 2, 1, 'so', 'eve', 'proposed', 0, 2 from proof",
+      "insert into proof select project, 2, 1, 2, 1, 'so', 'eve', 'proposed', 0, 2, 'eve' from proof",
       "insert into premise select project, 2, 2, 2, 3 from premise",
     ])
   })
@@ -204,6 +218,7 @@ test "an older proof keeps its verdict, and was proposed for the revisions that 
     expect test_db.rows("select decision, proposed_revision from proof")
       == [[some("accepted"), some("2")]]
     expect test_db.rows("select proposed_revision from premise") == [[some("3")]]
+    expect test_db.rows("select proposer, author from proof") == [[some("ann"), some("ann")]]
   })
 }
 

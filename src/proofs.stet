@@ -49,9 +49,9 @@ fn propose(member: Member, edit tx: Tx, new: NewProof) -> Created<Proposed> {
   id = row.required(tx.one<Int>("select coalesce(max(id), 0) + 1 from {access.proofs(member)}"))
   tx.execute("""
     insert into {access.proofs_to_add(member)}
-      (id, claim_id, revision, proposed_revision, use_count, argument, author)
+      (id, claim_id, revision, proposed_revision, use_count, argument, proposer, author)
     values ({id}, {new.proves.id}, {new.proves.revision}, {new.proves.revision}, {new.uses.size},
-      {new.argument}, {member.name})
+      {new.argument}, {member.name}, {member.name})
     """)
 
   premises = new.uses.map(used => Premise {

@@ -75,9 +75,9 @@ def add_all_proofs_but_one(project):
     """Each claim follows from the one before, and the other proofs use six claims each."""
     run_sql(project, f"""
         insert into proof (project, id, claim_id, revision, proposed_revision, use_count,
-            argument, author, decision, review_count)
+            argument, proposer, author, decision, review_count)
           select :'p', n, (n - 1) % {CLAIMS} + 1, 1, 1, case when n <= {CLAIMS} then 1 else 6 end,
-            'clearly', 'ann', 'accepted', 1
+            'clearly', 'ann', 'ann', 'accepted', 1
           from generate_series(1, {PROOFS - 1}) n;
         insert into review (project, proof_id, number, version, verdict, reviewer, comment)
           select project, id, 1, 1 + use_count, 'accepted', 'bo', '' from proof where project = :'p';

@@ -42,8 +42,9 @@ class Project:
             """insert into wording (project, claim_id, revision, statement, author)
               select project, id, 1, 'it holds', 'ann' from claim where project = :'p';
             copy proof (project, id, claim_id, revision, proposed_revision, use_count, argument,
-              author, decision, review_count) from stdin;\n""",
-            rows((project, id, proves, 1, 1, len(uses), "clearly", "ann", decision, int(decision == "accepted"))
+              proposer, author, decision, review_count) from stdin;\n""",
+            rows((project, id, proves, 1, 1, len(uses), "clearly", "ann", "ann", decision,
+                  int(decision == "accepted"))
                  for id, (proves, uses, decision) in numbered),
             "copy premise (project, proof_id, claim_id, revision, proposed_revision) from stdin;\n",
             rows((project, id, used, 1, 1) for id, (_, uses, _) in numbered for used in uses),
