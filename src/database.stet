@@ -332,5 +332,40 @@ pub Migrations is db.Schema {
             and verdict = 'accepted' and reviewer <> proof.proposer)
         """,
     ),
+
+    // ## A proof that isn't withdrawn can be handed over, to a present member
+
+    db_rules.on_update(
+      "proof_is_handed_to_a_member",
+      "proof",
+      """
+        new.author = old.author or (old.decision <> 'withdrawn' and exists (
+          select 1 from st_seat where tenant = new.project and who = new.author))
+        """,
+    ),
+
+    // This is `proof_only_moves_forward`, without the author.
+    db_rules.on_update(
+      "proof_keeps_its_content",
+      "proof",
+      """
+        new.project = old.project and new.id = old.id and new.claim_id = old.claim_id
+          and new.use_count = old.use_count and new.argument = old.argument
+          and new.revision >= old.revision and new.review_count >= old.review_count
+        """,
+    ),
+    db_rules.drop("proof_only_moves_forward"),
+
+    // An acceptance stands if the proof is later handed to its reviewer. So the author is now
+    // compared with the reviewer as the review is saved, and not for as long as it decides.
+    db_rules.on_insert(
+      "acceptance_is_not_by_the_author",
+      "review",
+      """
+        new.verdict <> 'accepted' or new.reviewer <> (
+          select author from proof where project = new.project and id = new.proof_id)
+        """,
+    ),
+    db_rules.drop("accepted_by_someone_else"),
   ]
 }

@@ -9,19 +9,19 @@ import ./main
 with scenarios
 with Keys, keys.KeyChecks = helpers.server_keys()
 
-// Sends the statements in one transaction, which this rule has to refuse.
-fn expect_refused(rule: Str, statements: [Sql]) {
+// Sends the statements in one transaction, and returns "saved" or why they weren't.
+fn outcome_of(statements: [Sql]) -> Text {
   with db.Pool = db.new_pool(), db.Db = test_db.of_scene() {
-    outcome = db.transaction(tx => {
+    db.transaction(tx => {
       for statement in statements { tx.execute(db.unchecked(copy statement)) }
       "saved"
     }) catch e {
       "{e.detail()}"
     }
-
-    expect outcome.contains(rule)
   }
 }
+
+fn expect_refused(rule: Str, statements: [Sql]) { expect outcome_of(statements).contains(rule) }
 
 const second_wordings: Sql = "insert into wording select project, id, 2, 'more', 'eve' from claim"
 
@@ -117,6 +117,25 @@ test "no proof is accepted by its proposer, whoever its author is" {
   })
 }
 
+test "an acceptance outlasts a handover to its reviewer, who can't then give another" {
+  with_server(() => {
+    team = team_with_accepted_proof()
+    expect outcome_of(["update proof set author = 'team-reviewer'"]) == "saved"
+    expect team.proof_status(1) == "accepted"
+    again = [second_review(team.version(1), "team-reviewer"), counted]
+    expect_refused("acceptance_is_not_by_the_author", again)
+  })
+}
+
+test "a proof only goes to a member of its own project, and not once it's withdrawn" {
+  with_server(() => {
+    (team, _) = (team_with_accepted_proof(), new_team("other"))
+    expect_refused("proof_is_handed_to_a_member", ["update proof set author = 'other-lead'"])
+    expect team.researcher.delete("{team.path}/proofs/1").status() == 204
+    expect_refused("proof_is_handed_to_a_member", ["update proof set author = 'team-lead'"])
+  })
+}
+
 // The rules take a count of 0 to mean that a proof has had no review.
 test "a proof has no verdict without a review that it counts" {
   with_server(() => {
@@ -153,10 +172,10 @@ test "a proof keeps its argument, its claims and its reviews" {
     expect team.review(team.lead, 1, "rejected", team.version(1)).status() == 201
     _ = team.propose(1, [2])
     cases: List<(Text, Sql)> = [
-      ("proof_only_moves_forward", "update proof set argument = 'something else'"),
-      ("proof_only_moves_forward", "update proof set claim_id = 2"),
+      ("proof_keeps_its_content", "update proof set argument = 'something else'"),
+      ("proof_keeps_its_content", "update proof set claim_id = 2"),
       (
-        "proof_only_moves_forward",
+        "proof_keeps_its_content",
         "update proof set decision = 'accepted', review_count = 1 where id = 1",
       ),
       ("proposer_is_final", "update proof set proposer = 'eve'"),
