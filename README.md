@@ -83,6 +83,7 @@ The rest are under `/projects/:project`, where anyone but a member gets 404. A m
 | `POST /proofs` `{proves, uses, argument}` | researcher | `proves`, and each of `uses`, is an `{id, revision}` |
 | `GET /proofs?proves=&uses=`, `/proofs/:id` | researcher | With a `status` of `proposed`, `accepted`, `suspended`, `rejected` or `withdrawn` |
 | `DELETE /proofs/:id` | its author, or lead | Withdraws it |
+| `PUT /proofs/:id/author` `{name}` | its author, or lead | Hands it over to that member, and changes nothing else about it. A withdrawn proof gets 409 `withdrawn`, and a name that isn't a present member's gets 400 `not_a_member` |
 | `POST /proofs/:id/reviews` `{verdict, version, comment?}` | reviewer, but not its author | `accepted` or `rejected`, for its claims as they're now worded. Accepting revives a suspended proof |
 | `GET /proofs/:id/reviews` | researcher | |
 | `GET /claims/:id/tree` | researcher | What it `assumes`, and its `steps`, or 409 if it's open. Each step comes after those it `uses`, and a shared lemma appears once |

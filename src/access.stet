@@ -168,14 +168,15 @@ pub fn claims_for_lead(member: Member) -> sql.Writable<Claims> {
 pub fn wordings(member: Member) -> sql.Writable<Wordings> { Wordings.writable(member.project) }
 
 // ## Proofs
-// What a proof argues, who proposed it, and for which wordings, never change.
+// What a proof argues, who proposed it, and for which wordings, never change. Its author is whoever
+// looks after it now.
 
 pub type Proofs {}
 
 Proofs is tables.OfTenant {
   name = "proof"
   tenant_column = "project"
-  fixed = ["claim_id", "proposed_revision", "use_count", "argument", "proposer", "author"]
+  fixed = ["claim_id", "proposed_revision", "use_count", "argument", "proposer"]
 }
 
 pub type Premises {}
@@ -196,8 +197,9 @@ pub fn premises_to_add(member: Member) -> sql.Writable<Premises> {
   Premises.writable(member.project)
 }
 
-pub fn proofs_to_withdraw(member: Member, author: Str) -> sql.Writable<Proofs> {
-  claim if succeeds { member.name == author or member.role is :lead }
+// For withdrawing a proof, or handing it over.
+pub fn proofs_for_author_or_lead(member: Member, author: Str) -> sql.Writable<Proofs> {
+  claim succeeds == (member.name == author or member.role is :lead)
 
   if author != member.name { member.must_be(:lead) }
   Proofs.writable(member.project)

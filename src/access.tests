@@ -23,10 +23,13 @@ fn set_up_team(name: Str) -> Customer {
   last_claim = team.add_goal("{name} open goal")
   team.assume(lemma)
   _ = team.add_accepted(goal, [lemma])
-  _ = team.propose(goal, [])
+  last_proof = team.propose(goal, [])
 
   // The test needs these as examples, or it misses a route that changes a title.
   for title in ["{name} draft", "{name} goal"] { _ = team.retitle(team.lead, goal, title) }
+
+  // Likewise for a route that changes an author.
+  for author in ["lead", "researcher"] { _ = team.hand_over(team.lead, 1, "{name}-{author}") }
 
   project = team.path.trim_prefix("/projects/")
   Customer {
@@ -47,6 +50,10 @@ fn set_up_team(name: Str) -> Customer {
       (
         [team.researcher, team.reviewer],
         "select id, title from claim where project = {project} and id <= {last_claim}",
+      ),
+      (
+        [team.reviewer],
+        "select id, author from proof where project = {project} and id <= {last_proof}",
       ),
       ([team.researcher], other_seats(project, team.researcher.name, "researcher")),
       ([team.reviewer], other_seats(project, team.reviewer.name, "reviewer")),
@@ -96,6 +103,9 @@ test "nobody outside a project can tell what's in it" {
       worlds.also_get(["{path}/proofs/{their_proof}", "{path}/proofs/{their_proof}/reviews"])
     }
 
+    expect team.hand_over(other.lead, their_proof, "other-lead").status() == 404
+    expect other.hand_over(other.lead, their_proof, "team-lead").status() == 400
+    expect other.hand_over(other.lead, their_proof, "other-lead").status() == 204
     expect other.lead.delete("{team.path}/members/team-reviewer").status() == 404
     expect other.lead.delete("{other.path}/members/other-reviewer").status() == 204
   })

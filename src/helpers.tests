@@ -105,6 +105,12 @@ pub fn Team.proof_status(self, id: Int) -> Text { @get("/proofs/{id}").text_at("
 
 pub fn Team.version(self, id: Int) -> Int { @get("/proofs/{id}").int_at("version") }
 
+pub fn Team.author(self, id: Int) -> Text { @get("/proofs/{id}").text_at("author") }
+
+pub fn Team.hand_over(self, by: TestClient, id: Int, name: Str) -> Reply {
+  by.put("{@path}/proofs/{id}/author", json.object().put("name", name).finish())
+}
+
 pub fn Team.review(self, by: TestClient, id: Int, verdict: Str, version: Int) -> Reply {
   body = json.object().put("verdict", verdict).put("version", version).finish()
   by.post("{@path}/proofs/{id}/reviews", body)

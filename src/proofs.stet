@@ -17,6 +17,7 @@ pub fn add_routes(edit router: http.Router<Text>) {
   router.query("GET /projects/:project/proofs", list_proofs)
   router.query("GET /projects/:project/proofs/:id", show_proof)
   router.change("DELETE /projects/:project/proofs/:id", withdraw)
+  router.change("PUT /projects/:project/proofs/:id/author", hand_over)
 }
 
 // These bound the work of a ranking, which may follow every use for every open claim. Withdrawn
@@ -137,6 +138,22 @@ fn show_proof(member: Member, edit tx: Tx, id: Int) -> ProofView {
 }
 
 fn withdraw(member: Member, edit tx: Tx, id: Int) {
-  proofs = access.proofs_to_withdraw(member, author: stored.proof_row(member, edit tx, id).author)
+  found = stored.proof_row(member, edit tx, id)
+  proofs = access.proofs_for_author_or_lead(member, author: found.author)
   tx.must_change("update {proofs} set decision = {Decision.withdrawn} where id = {id}")
+}
+
+data NewAuthor is Json { name: Text }
+
+fn hand_over(member: Member, edit tx: Tx, id: Int, new: NewAuthor) {
+  found = stored.proof_row(member, edit tx, id)
+  proofs = access.proofs_for_author_or_lead(member, author: found.author)
+  if found.decision is :withdrawn { fail error.conflict("it was withdrawn", code: "withdrawn") }
+  error.check(has_member(member, edit tx, new.name), "that isn't a member", code: "not_a_member")
+  tx.must_change("update {proofs} set author = {new.name} where id = {id}")
+}
+
+fn has_member(member: Member, edit tx: Tx, name: Str) -> Bool {
+  if name.contains("\0") { return false }  // Postgres can't hold that, or be asked about it.
+  tx.one<Text>("select who from {access.seats(member)} where who = {name}") is not none
 }
