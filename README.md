@@ -95,6 +95,8 @@ The rest are under `/projects/:project`, where anyone but a member gets 404. A m
 | `GET /plan` | researcher | The same, for all of the goals at once |
 
 - A `revision` or a `version` is the one that you read. If it has changed since, you get 409.
+- You can't accept a proof that you proposed, even after it's been handed over. That gets 403 with the
+  code `own_proof`, as any review by its present author does.
 - You can't accept a proof if you wrote the present wording of a claim that it proves or uses, and did
   so after it was proposed. That gets 403 with the code `own_wording`, unless it's refused for another
   reason, and the error names the lowest such claim. Another reviewer may accept it, or someone else

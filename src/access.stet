@@ -236,3 +236,10 @@ pub fn to_review(member: Member, author: Str) -> ReviewTables {
     premises: Premises.writable(member.project),
   }
 }
+
+// Or a reviewer could give their own proof away, and then accept it with no second person.
+pub fn must_not_be_proposer(member: Member, proposer: Str) {
+  claim succeeds == (member.name != proposer)
+
+  if proposer == member.name { fail error.forbidden("you proposed it", code: "own_proof") }
+}

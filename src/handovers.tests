@@ -1,7 +1,7 @@
 // Handing a proof over to another member. The ticket's cases come first.
 import keys
 import server/scenarios { Reply, TestClient }
-import ./helpers { Team, add_account, new_team, with_server }
+import ./helpers { Team, add_account, expect_own_wording, new_team, with_server }
 
 with scenarios
 with Keys, keys.KeyChecks = helpers.server_keys()
@@ -136,5 +136,57 @@ test "a retry of a handover gets the first reply, and doesn't take the proof fro
     expect team.hand_over(roz, 1, "team-lead").status() == 204
     expect team.hand_over(client, 1, "roz").status() == 204
     expect team.author(1) == "team-lead"
+  })
+}
+
+// ## Who may review it afterward
+
+test "whoever proposed a proof can't accept it by giving it away, though they may reject it" {
+  with_proof((team, roz) => {
+    is_lead = each(true, false)
+    (by, other) = if is_lead { (team.lead, team.reviewer) } else { (team.reviewer, team.lead) }
+    id = by.post("{team.path}/proofs", team.proof_body(1, [])).int_at("id")
+    for (giver, name) in [(by, "roz"), (roz, "team-researcher")] {
+      expect team.hand_over(giver, id, name).status() == 204
+      expect_refusal(team.review_now(by, id, "accepted"), 403, "own_proof")
+      expect not team.is_established(1)
+    }
+
+    expect team.review_now(by, id, "rejected").status() == 201
+    expect_refusal(team.review_now(by, id, "accepted"), 403, "own_proof")
+    expect team.review_now(other, id, "accepted").status() == 201 and team.is_established(1)
+  })
+}
+
+test "a reviewer can't review a proof that they've been handed, until they hand it on" {
+  with_proof((team, _) => {
+    expect team.hand_over(team.researcher, 1, "team-reviewer").status() == 204
+    for verdict in ["accepted", "rejected"] {
+      expect_refusal(team.review_now(team.reviewer, 1, verdict), 403, "own_proof")
+    }
+
+    expect team.hand_over(team.reviewer, 1, "roz").status() == 204
+    team.accept(1)
+  })
+}
+
+test "a proof stays accepted when it's handed to its reviewer, who can't then revive it" {
+  with_proof((team, _) => {
+    team.accept(1)
+    team.assume(2)
+    expect team.hand_over(team.lead, 1, "team-reviewer").status() == 204
+    expect team.author(1) == "team-reviewer" and team.is_established(1)
+
+    team.reword(1)
+    expect_refusal(team.review_now(team.reviewer, 1, "accepted"), 403, "own_proof")
+    expect team.review_now(team.lead, 1, "accepted").status() == 201 and team.is_established(1)
+  })
+}
+
+test "a handover doesn't let a wording's writer accept the proof" {
+  with_proof((team, _) => {
+    team.reword_by(team.lead, 2)
+    expect team.hand_over(team.lead, 1, "roz").status() == 204
+    expect_own_wording(team.review_now(team.lead, 1, "accepted"), 2)
   })
 }

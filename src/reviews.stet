@@ -34,8 +34,16 @@ fn review(reviewer: Member, edit tx: Tx, id: Int, new: NewReview) -> Created<Rev
     any must_have_second_person(_, name) returned _ { name == reviewer.name }
   }
 
+  // Nobody accepts their own proof, whether they wrote it or were handed it.
+  claim if succeeds and new.verdict is :accepted {
+    any stored.proof_row(_, _, read_id) returned accepted {
+      read_id == id and reviewer.name != accepted.proposer and reviewer.name != accepted.author
+    }
+  }
+
   row = stored.proof_row(reviewer, edit tx, id)
   tables = access.to_review(reviewer, author: row.author)
+  if new.verdict is :accepted { access.must_not_be_proposer(reviewer, row.proposer) }
   found = stored.with_uses(reviewer, edit tx, [row])[0]
   present = stored.revisions(reviewer, edit tx)
   must_be_reviewable(found, present, new.version)
@@ -113,7 +121,7 @@ fn reviewed_wordings(member: Member, edit tx: Tx, id: Int) -> List<ReviewedWordi
 }
 
 fn must_have_second_person(wordings: [ReviewedWording], reviewer: Str) {
-  // Each wording was cited by the proof's author, or written by someone other than the reviewer.
+  // Each wording was cited by the proof's proposer, or written by someone other than the reviewer.
   claim succeeds == every each in wordings {
     each.revision == each.proposed_revision or each.writer != reviewer
   }

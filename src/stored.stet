@@ -16,11 +16,15 @@ pub data ProofRow is Row {
   revision: Int,
   decision: Decision,
   review_count: Int,
+  proposer: Text,
   author: Text,
 }
 
 pub fn proof_rows(member: Member) -> sql.Rows<ProofRow> {
-  "select id, claim_id, revision, decision, review_count, author from {access.proofs(member)}"
+  """
+    select id, claim_id, revision, decision, review_count, proposer, author
+    from {access.proofs(member)}
+    """
 }
 
 pub fn proof_row(member: Member, edit tx: Tx, id: Int) -> ProofRow {
