@@ -139,6 +139,34 @@ test "a retry of a handover gets the first reply, and doesn't take the proof fro
   })
 }
 
+fn Team.reports(self) -> List<Text> {
+  var paths: List<Text> = ["/claims", "/goals", "/ranking", "/plan"]
+  for id in 1..=4 {
+    for report in ["tree", "remaining", "unlocks", "plan"] { paths.push("/claims/{id}/{report}") }
+  }
+
+  paths.map(path => @get(path).body)
+}
+
+// The model allows any right tree or plan. Here proofs tie, and the same one has to be chosen.
+test "no handover changes a status, a tree, an unlock count or a plan" {
+  with_proof((team, _) => {
+    _ = (team.add_goal("tied goal"), team.add_claim("reworded"), team.propose(1, [2]))
+    _ = (team.add_accepted(3, []), team.add_accepted(3, []), team.add_accepted(2, [4]))
+    team.reword(4)
+    last = team.propose(4, [])
+    expect team.review_now(team.reviewer, last, "rejected").status() == 201
+
+    before = team.reports()
+    for name in ["roz", "team-reviewer"] {
+      for id in 1..=last {
+        expect team.hand_over(team.lead, id, name).status() == 204
+        expect team.reports() == before
+      }
+    }
+  })
+}
+
 // ## Who may review it afterward
 
 test "whoever proposed a proof can't accept it by giving it away, though they may reject it" {

@@ -25,6 +25,7 @@ type Action =
   | review(Person, Pick, Verdict)
   | accept_old_version(Pick)
   | withdraw(Person, Pick)
+  | hand_over(Person, Pick, Person)
   | reword(Person, Pick)
   | resend_statement(Person, Pick)
   | retitle(Person, Pick)
@@ -38,6 +39,7 @@ type Action =
 data ModelProof {
   proves: Int,
   uses: List<Int>,
+  proposer: Person,
   author: Person,
   status: Text = "proposed",
   reworders: Map<Int, Person> = Map(),  // Who last reworded each claim, since it was proposed.
@@ -46,6 +48,8 @@ data ModelProof {
 }
 
 fn ModelProof.counts(self) -> Bool { @status == "accepted" }
+
+fn ModelProof.is_own(self, person: Person) -> Bool { person == @proposer or person == @author }
 
 fn ModelProof.rule(self) -> Rule { rule(@proves - 1, @uses.map(id => Size(id - 1))) }
 
@@ -118,7 +122,13 @@ fn Model.apply(edit self, action: Action) {
     :propose(author, pick, picks) => {
       uses = Set.of(picks.map(used => @claim_id(used))).keys()
       body = @team.proof_body(@claim_id(pick), uses)
-      @proofs.push(ModelProof { proves: @claim_id(pick), uses: uses.sorted(), author })
+      @proofs.push(ModelProof {
+        proves: @claim_id(pick),
+        uses: uses.sorted(),
+        proposer: author,
+        author,
+      })
+
       expect @client(author).post("{path}/proofs", body).int_at("id") == @proofs.size
     }
     :propose_and_accept(pick, picks) => {
@@ -133,6 +143,7 @@ fn Model.apply(edit self, action: Action) {
       expect @client(by).delete("{path}/proofs/{at + 1}").status() == if may { 204 } else { 403 }
       if may { @proofs[at].status = "withdrawn" }
     }
+    :hand_over(by, pick, to) => if @proofs.size > 0 { @hand_over(by, pick % @proofs.size, to) }
     :reword(by, pick) => {
       id = @claim_id(pick)
       @team.reword_by(@client(by), id)
@@ -187,11 +198,24 @@ fn Model.apply(edit self, action: Action) {
   }
 }
 
+fn Model.hand_over(edit self, by: Person, at: Int, to: Person) {
+  status = @team.hand_over(@client(by), at + 1, @client(to).name).status()
+  edit handed = @proofs[at]
+  if by is not :lead and by != handed.author {
+    expect status == 403
+  } else if handed.status == "withdrawn" {
+    expect status == 409
+  } else {
+    expect status == 204
+    handed.author = to
+  }
+}
+
 fn Model.review(edit self, by: Person, at: Int, verdict: Verdict) {
   reply = @team.review_now(@client(by), at + 1, verdict.name)
   edit reviewed = @proofs[at]
   own_wordings = reviewed.reworders.filter((_, writer) => writer == by).keys()
-  if by is :researcher or by == reviewed.author {
+  if by is :researcher or by == reviewed.author or (verdict is :accepted and reviewed.is_own(by)) {
     expect reply.status() == 403 and not reply.contains("own_wording")
   } else if reviewed.status == "withdrawn" {
     expect reply.status() == 409
@@ -206,9 +230,10 @@ fn Model.review(edit self, by: Person, at: Int, verdict: Verdict) {
 
 fn Model.accept_old_versions(self, at: Int) {
   stale = @proofs[at]
-  by = @client(if stale.author is :lead { :reviewer } else { :lead })
+  by: Person = if stale.is_own(:lead) { :reviewer } else { :lead }
+  refusal = if stale.is_own(by) { 403 } else { 409 }
   for version in stale.versions[..stale.versions.size - 1] {
-    expect @team.review(by, at + 1, "accepted", version).status() == 409
+    expect @team.review(@client(by), at + 1, "accepted", version).status() == refusal
   }
 }
 
@@ -230,6 +255,10 @@ fn Model.check_lists(edit self) {
 
   proofs = @team.get("/proofs")
   expect proofs.int_at("items.size") == @proofs.size
+  for at, each in @proofs {
+    expect proofs.text_at("items.{at}.author") == @client(each.author).name
+  }
+
   for at, edit each in @proofs {
     expect proofs.text_at("items.{at}.status") == each.status
 
@@ -457,7 +486,7 @@ fn likely_action(edit rng: random.Rng) -> Action {
     uses.push(Pick(rng.below(256)))
   }
 
-  match rng.below(43) {
+  match rng.below(46) {
     0..=4 => :add_claim
     5..=7 => :propose(by, pick, uses)
     8..=18 => :propose_and_accept(pick, uses)
@@ -473,6 +502,7 @@ fn likely_action(edit rng: random.Rng) -> Action {
     39 => :resend_statement(by, pick)
     40 => :retitle(by, pick)
     41 => :leave_and_return(by)
+    42..=44 => :hand_over(by, pick, Person.all[rng.below(3)])
     else => :crash
   }
 }
@@ -498,6 +528,27 @@ test "the server agrees with the model on who may accept a reworded proof" {
       0..=2 => :reword(by, pick)
       3 => :resend_statement(by, pick)
       4 => :review(by, pick, :rejected)
+      else => :review(by, pick, :accepted)
+    }
+
+    history.push((:first, action))
+  }
+
+  check_history(history)
+}
+
+test "the server agrees with the model on who may do what with a proof that changes hands" {
+  set_time_limit(5m)
+  var rng = random.new(u64(each(0..4))), history = List<(Project, Action)>()
+  for at in 0..60 {
+    (pick, by) = (Pick(rng.below(256)), Person.all[rng.below(3)])
+    action: Action = match rng.below(16) {
+      _ if at % 15 == 0 => :propose(by, pick, [Pick(rng.below(256))])
+      0..=6 => :hand_over(by, pick, Person.all[rng.below(3)])
+      7 => :withdraw(by, pick)
+      8 => :reword(by, pick)
+      9 => :accept_old_version(pick)
+      10 => :review(by, pick, :rejected)
       else => :review(by, pick, :accepted)
     }
 
