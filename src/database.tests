@@ -3,7 +3,7 @@ import keys
 import sql
 import server/scenarios
 import server/test_db
-import ./helpers { Team, new_team, with_server }
+import ./helpers { Team, add_account, new_team, with_server }
 import ./main
 
 with scenarios
@@ -261,6 +261,32 @@ test "reviews from before versions were saved keep their effect" {
     expect test_db.rows("select coalesce(version, 0) from review order by number")
       == [[some("0")], [some("4")]]
     expect test_db.rows("select decision from proof") == [[some("accepted")]]
+  })
+}
+
+test "an older proof can be handed over, and its first author still can't accept it" {
+  old_rows: List<Sql> = [
+    """
+      insert into account values ('ann', null), ('bo', null);
+      insert into st_seat (tenant, who, role)
+        values ('tenant:0123456789abcdef0123456789abcdef', 'ann', 'lead');
+      insert into project select tenant, 'old' from st_seat;
+      insert into st_seat (tenant, who, role) select id, 'bo', 'reviewer' from project;
+      insert into claim select id, 1, 'a', 1 from project;
+      insert into wording select id, 1, 1, 'so', 'ann' from project;
+      insert into proof select id, 1, 1, 1, 0, 'clearly', 'ann' from project;
+      insert into review select id, 1, 1, 'accepted', 'bo', '' from project;
+      update proof set decision = 'accepted', review_count = 1
+      """,
+  ]
+
+  test_db.run(main.main, Migrations.steps[..13], inserts: old_rows, () => {
+    (ann, bo) = (add_account("ann"), add_account("bo"))
+    path = "/projects/{ann.get("/projects").text_at("items.0.id")}"
+    team = Team { path, lead: ann, reviewer: bo, researcher: bo }
+    expect team.hand_over(ann, 1, "bo").status() == 204
+    expect team.author(1) == "bo" and team.is_established(1)
+    expect team.review_now(ann, 1, "accepted").text_at("code") == "own_proof"
   })
 }
 

@@ -145,6 +145,69 @@ test "a reviewer who's leaving either accepts in time, or is refused" {
   })
 }
 
+test "a proof is handed to someone who's leaving either in time, or not at all" {
+  set_time_limit(5m)
+  expect_endings((204, 204), (400, 204), (team, head_start) => {
+    expect team.set_role(team.lead, "team-reviewer", "reviewer").status() == 204
+    id = team.propose(team.add_claim("a"), [])
+    statuses = race(
+      head_start,
+      () => team.hand_over(team.researcher, id, "team-reviewer"),
+      () => team.reviewer.delete("{team.path}/members/team-reviewer"),
+    )
+
+    expect team.author(id) == if statuses.0 == 204 { "team-reviewer" } else { "team-researcher" }
+    statuses
+  })
+}
+
+test "an author hands a proof to one of two members, and not to both" {
+  set_time_limit(5m)
+  expect_endings((204, 403), (403, 204), (team, head_start) => {
+    id = team.propose(team.add_claim("a"), [])
+    statuses = race(
+      head_start,
+      () => team.hand_over(team.researcher, id, "team-reviewer"),
+      () => team.hand_over(team.researcher, id, "team-lead"),
+    )
+
+    expect team.author(id) == if statuses.0 == 204 { "team-reviewer" } else { "team-lead" }
+    statuses
+  })
+}
+
+test "a proof is either handed over or withdrawn by its former author, and not both" {
+  set_time_limit(5m)
+  expect_endings((204, 403), (409, 204), (team, head_start) => {
+    id = team.propose(team.add_claim("a"), [])
+    statuses = race(
+      head_start,
+      () => team.hand_over(team.lead, id, "team-reviewer"),
+      () => team.researcher.delete("{team.path}/proofs/{id}"),
+    )
+
+    expect team.author(id) == if statuses.0 == 204 { "team-reviewer" } else { "team-researcher" }
+    expect team.proof_status(id) == if statuses.0 == 204 { "proposed" } else { "withdrawn" }
+    statuses
+  })
+}
+
+test "a reviewer who's being handed a proof either accepts it in time, or is refused" {
+  set_time_limit(5m)
+  expect_endings((201, 204), (403, 204), (team, head_start) => {
+    id = team.propose(team.add_claim("a"), [])
+    version = team.version(id)
+    statuses = race(
+      head_start,
+      () => team.review(team.reviewer, id, "accepted", version),
+      () => team.hand_over(team.researcher, id, "team-reviewer"),
+    )
+
+    expect team.proof_status(id) == if statuses.0 == 201 { "accepted" } else { "proposed" }
+    statuses
+  })
+}
+
 test "an assumption never lands on a wording that came in meanwhile" {
   set_time_limit(5m)
   expect_endings((204, 200), (409, 200), (team, head_start) => {

@@ -155,6 +155,14 @@ def check():
     call(bo, "PUT", f"{at}/claims/{CLAIMS}/statement", {"revision": 1, "statement": "0 = 1"})
     assert accept(widest, 403)["code"] == "own_wording"
 
+    # It can be handed to that reviewer. Its proposer still can't accept it.
+    assert call(ann, "PUT", f"{at}/proofs/{widest}/author", {"name": "z" * 1_000_000}, 400)["code"] == "not_a_member"
+    call(ann, "PUT", f"{at}/proofs/{widest}/author", {"name": "bo"}, 204)
+    handed = call(ann, "GET", f"{at}/proofs/{widest}")
+    assert handed["author"] == "bo"
+    review = {"verdict": "accepted", "version": handed["version"]}
+    assert call(ann, "POST", f"{at}/proofs/{widest}/reviews", review, 403)["code"] == "own_proof"
+
     call(ann, "PUT", f"{at}/claims/1/title", {"title": longest["title"]}, 204)
     call(bo, "DELETE", f"{at}/members/bo", status=204)
 

@@ -78,6 +78,17 @@ def check():
         assert [status for status, _ in replies] in [[403, 200], [409, 200]], replies
         assert must(ann, "GET", f"{at}/claims/{n}")["status"] == "open"
 
+        # A reviewer who's being handed a proof accepts it before that, or not at all.
+        other = f"{at}/proofs/{2 * n - 1}"
+        must(ann, "PUT", f"{at}/claims/{n}/statement", {"revision": 3, "statement": "less"})
+        replies = race(
+            (bo, "POST", f"{other}/reviews", {"verdict": "accepted", "version": 4}),
+            (ann, "PUT", f"{other}/author", {"name": "bo"}),
+        )
+        assert [status for status, _ in replies] in [[201, 204], [403, 204]], replies
+        shown = must(ann, "GET", other)
+        assert (shown["author"], shown["status"]) == ("bo", "accepted" if replies[0][0] == 201 else "suspended")
+
 
 # They start together, so their migrations race too.
 servers = [
