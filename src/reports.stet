@@ -13,9 +13,9 @@ import ./stored
 pub fn add_routes(edit router: http.Router<Text>) {
   router.query("GET /projects/:project/claims/:id/tree", show_tree)
   router.query("GET /projects/:project/claims/:id/remaining", show_remaining)
-  router.query("GET /projects/:project/goals", list_goals)
   router.query("GET /projects/:project/claims/:id/unlocks", show_unlocks)
   router.with(http.Options { time_limit: 2m }, slow => {
+    slow.read("GET /projects/:project/goals", list_goals)
     slow.read("GET /projects/:project/ranking", show_ranking)
     slow.read("GET /projects/:project/claims/:id/plan", show_claim_plan)
     slow.read("GET /projects/:project/plan", show_plan)
@@ -34,10 +34,15 @@ fn show_remaining(member: Member, edit tx: Tx, id: Int) -> Remaining {
   project.remaining(id)
 }
 
-fn list_goals(member: Member, edit tx: Tx, paging: Paging) -> Page<Summary> {
-  page = tx.page<Citation>(access.claims(member).where("is_goal"), "id", paging.page())
-  project = stored.analyzed(member, edit tx)
-  Page { items: project.summaries(page.items.map(goal => goal.id)), next: page.next }
+// Each goal on a page can have every claim beneath it, so this is worked out as the ranking is.
+fn list_goals(member: Member, request: http.Request, paging: Paging) -> Page<Summary> {
+  (page, project) = db.snapshot(tx => {
+    goals = tx.page<Citation>(access.claims(member).where("is_goal"), "id", paging.page())
+    (goals, stored.analyzed(member, edit tx))
+  })
+
+  ids = page.items.map(goal => goal.id)
+  Page { items: request.compute(() => project.summaries(ids)), next: page.next }
 }
 
 data Unlocks is Json { goals: List<Int> }
