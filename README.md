@@ -174,9 +174,11 @@ Those about plans are in src/planning.stet, src/gaps.stet and src/outlook.stet.
   someone other than the reviewer. That it's given the right wordings, and which claim its refusal
   names, are only tested.
 - The tests of roles in src/access.stet only let a reviewer or a lead review, and not the author.
-  They only let a lead declare things, retitle or choose members, and its author or a lead withdraw a
-  proof. Removing a member is allowed exactly to a lead and to that member. That each route calls the
-  right one, with the real author, is only tested.
+  They only let a lead declare things, retitle or choose members. Withdrawing a proof or handing it
+  over is allowed exactly to its author and to a lead, and removing a member exactly to a lead and to
+  that member. That each route calls the right one, with the real author, is only tested.
+- The review route never takes an acceptance from the proposer or the author in the row that it reads
+  for that proof (src/reviews.stet).
 
 The proofs stop at the SQL, and at the JSON. They don't cover which rows are loaded or saved, which
 goals are on a page, the ranking's `limit`, or the titles and revisions that are shown beside ids.
@@ -190,11 +192,12 @@ These are checked at run time, for any route's or other program's insert, update
   they are when it commits.
 - A reviewed proof has the verdict of its latest review, unless it's withdrawn, and the revisions that
   were current for that review. Any other has no verdict. An accepted proof's reviewer isn't its
-  author.
+  proposer, and no new acceptance is by its author.
 - Each wording that a new acceptance is for is one that the proof was proposed for, or was written by
   someone other than the reviewer.
-- A withdrawal is final. A proof keeps its argument, its author, all of its claims and the revisions
+- A withdrawal is final. A proof keeps its argument, its proposer, all of its claims and the revisions
   that it was proposed for. The revisions that it records and its count of reviews never fall.
+- A proof's author only changes to a present member, and never once it's withdrawn.
 - No proof or assumption names a wording that doesn't exist yet, and the update that rewords a claim
   can't carry its assumption along.
 - A claim is at its latest wording, so its revision never falls. Wordings and reviews are never
@@ -204,23 +207,26 @@ These are checked at run time, for any route's or other program's insert, update
 
 ### Only tested
 - **Saving and loading rows, and the replies.** src/model.tests runs generated histories in two
-  projects, on the server and on a plain model. It compares claims, proofs' statuses and versions,
-  who may accept them, trees, `/remaining` and `/goals`, and accepts each ranked lemma to see that its
-  count comes true. It checks plans too, and then does the last one's tasks to see that every goal is
-  established.
+  projects, on the server and on a plain model. It compares claims, proofs' statuses, versions and
+  authors, who may accept them or hand them over, trees, `/remaining` and `/goals`, and accepts each
+  ranked lemma to see that its count comes true. It checks plans too, and then does the last one's
+  tasks to see that every goal is established.
 - **Circular gaps.** src/gaps.tests and src/planning.tests compare thousands of small random projects
   with a slow model, which is src/sketch.tests.
 - **That asking for a plan changes nothing, and gets the same one each time** (src/plans.tests).
+- **That a handover changes no status, tree, unlock count or plan,** and the order of its refusals
+  (src/handovers.tests).
 - **That a proof which is missing something changes no tree.** src/logic.tests tries generated ones.
 - **Roles, and keeping projects apart.** src/access.tests tries every project's route as each role
   and as an outsider. It also runs a scene with and without a project's contents, and compares all
   that an outsider is sent. Nothing in the database says that only a lead declares things, retitles or
-  chooses members.
+  chooses members, or who may hand a proof over.
 - **Races and retries.** src/races.tests slides a review past a rewording (the reviewer's own too), a
   withdrawal, another review, a demotion and the reviewer's leaving, and an assumption past a
-  rewording, at 101 offsets each. It also slides a rejection past a plan, which has to be of one
+  rewording, at 101 offsets each. It slides a handover past another, a withdrawal, and the new
+  author's acceptance or leaving. It also slides a rejection past a plan, which has to be of one
   moment. That's on one simulated server. test/two_copies.py races a retry, two proofs, and a review
-  and a rewording (again the reviewer's own too), across two real copies.
+  against a rewording (again the reviewer's own too) and a handover, across two real copies.
 - **The quotas.** test/largest.py runs the built server at them, and needs `psql`. If there's
   `valgrind`, it repeats the reads under that, as a slower machine. test/largest_plans.py times plans
   in six hard shapes with 600 claims, and in the slowest at the quotas, while other requests go on.

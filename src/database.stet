@@ -252,7 +252,7 @@ pub Migrations is db.Schema {
         """,
     ),
 
-    // ## A proof keeps the revisions that its author cited, which no review moves
+    // ## A proof keeps the revisions that its proposer cited, which no review moves
 
     // An older proof is given those that it records now. A table can't be altered while the rules
     // are waiting to check its rows, so `set constraints` has them do that first.
@@ -287,7 +287,7 @@ pub Migrations is db.Schema {
       "new.proposed_revision = old.proposed_revision",
     ),
 
-    // Each wording that a new acceptance is for was cited by the proof's author, or written by
+    // Each wording that a new acceptance is for was cited by the proof's proposer, or written by
     // someone other than the reviewer. By `review_is_of_present_wordings`, those are the wordings
     // that the proof and its premises record.
     db_rules.on_insert(
