@@ -131,59 +131,74 @@ another may have fewer tasks. An unchanged project gets the same one each time.
 ## What's proved, and what's tested
 
 ### Proved
-These hold for any claims and proofs that are read from the database, and any call that returns. The
-claims are in src/analysis.stet and src/standing.stet, and rest on src/logic.stet and src/search.stet.
-Those about plans are in src/planning.stet, src/gaps.stet and src/outlook.stet.
-- A claim is established exactly when it follows from the assumptions by the proofs that count.
-  Claims that support only each other never are.
-- A proof counts exactly when it's accepted, and every claim that it proves or uses is still at the
-  revision that it records. A proposed or accepted proof is otherwise suspended, and a rejected or
-  withdrawn one keeps its status. An assumption counts only for the revision that was allowed.
-- Every established claim has a tree, and no open one does. The tree has the claim, and each step is
-  an assumption that counts, or a proof that counts whose every use is an earlier step. No step is
-  spare or repeated, and `assumes` has exactly the steps that have no proof.
-- `/remaining` and `/goals` list exactly the assumptions and the open claims beneath a claim. That's
-  by every proof that counts of an open claim, and by the tree of an established one, so an
-  established claim has its tree's `assumes` and nothing open. Each open claim has an attempt for
-  every proof of it that counts, which is `missing` exactly its open uses.
-- Those lists hide nothing. An established claim follows from its listed assumptions alone. If
-  proving some more claims outright would establish an open one, then those of them on its list
-  would do, with only its listed assumptions.
-- A claim that can be proved with no assumptions is shown with none. An assumption that follows from
-  other assumptions is never listed, unless one of those rests on it in turn, by proofs that count and
-  are missing nothing. A list needn't be the shortest: another proof may assume less.
-- The ranking has each open claim once, highest count first, and then by id. Each count is exactly
-  the number of open goals that would follow if a proof of that claim, needing nothing else, were
-  accepted, and `/unlocks` lists exactly those goals.
-- With a plan's tasks done, every target follows from its `assumes` alone. Leave out any one task, and
-  some target stays open. Leave out any one assumption, and some target doesn't follow from the rest.
-  No gap could be left out even with every waiting proof and assumption, and if one gap would then be
-  enough, there's at most one. It lists no assumption that a tree has to leave out as proved.
-- A plan only lists gaps, waiting proofs and assumptions that count, each once, with the highest
-  `blocks` first. Every `blocks` is exact, given the gaps that were found.
-- The waiting proofs are exactly the proposed and suspended ones, and none of them counts. Every gap
-  is open, and those that aren't circular are exactly the open claims with no accepted or waiting
-  proof. Finding the circular ones is only tested. That the gaps are enough to make a plan is checked
-  on every call, which would otherwise get 500.
-- A proof's `version` is the same as before exactly when it hasn't been reviewed, and none of its
-  claims has been reworded. That relies on the database's rules below, that a proof keeps its claims
-  and no count falls. The review route only saves a verdict that gives the version which it has just
-  read, and never for a withdrawn proof (src/reviews.stet).
-- The review route checks every acceptance for a second person (src/reviews.stet). That check passes
-  exactly when each wording that it's given is one that the proof was proposed for, or was written by
-  someone other than the reviewer. That it's given the right wordings, and which claim its refusal
-  names, are only tested.
-- The tests of roles in src/access.stet only let a reviewer or a lead review, and not the author.
-  They only let a lead declare things, retitle or choose members. Withdrawing a proof or handing it
-  over is allowed exactly to its author and to a lead, and removing a member exactly to a lead and to
-  that member. That each route calls the right one, with the real author, is only tested.
-- The review route never takes an acceptance from the proposer or the author in the row that it reads
-  for that proof (src/reviews.stet).
+These rules hold for whatever rows are read from the database, in any call that returns. **The proofs
+stop at the SQL and the JSON.** Which rows are loaded or saved is only tested, and so is turning a
+result into a reply: which goals are on a page, the ranking's `limit`, and the titles and revisions
+beside ids.
 
-The proofs stop at the SQL, and at the JSON. They don't cover which rows are loaded or saved, which
-goals are on a page, the ranking's `limit`, or the titles and revisions that are shown beside ids.
-For a plan they don't cover passing in its targets, gaps and waiting proofs, or turning its entries
-back into ids, with their `circular` and `status`.
+**What's established** (src/analysis.stet, src/standing.stet and src/logic.stet)
+- A proof *counts* exactly when it's accepted, and every claim that it proves or uses is still at the
+  revision that the proof records. An assumption counts only for the revision that was allowed.
+- A new revision of one of its claims suspends a proposed or accepted proof, and nothing else does. A
+  rejected or withdrawn one keeps its status. That a rewording saves a new revision is only tested.
+- A claim is established exactly when it follows from the assumptions and proofs that count. Claims
+  that support only each other never are.
+
+**Trees, and what remains** (src/analysis.stet)
+- Every established claim has a tree, and no open one does. The tree includes that claim. Each step is
+  an assumption that counts, or a proof that counts and uses only earlier steps.
+- No step is spare or repeated, and `assumes` has exactly the steps that have no proof.
+- `/remaining` and `/goals` list exactly the assumptions and open claims beneath a claim. Beneath an
+  established claim is its tree. An open claim's lists have itself, the claims used by its proofs that
+  count, and whatever is beneath those.
+- In `/remaining`, an open claim has an attempt for each proof of it that counts, and `missing` has
+  exactly that proof's open uses.
+- Those lists hide nothing. An established claim follows from its listed assumptions alone. An open
+  one can't be helped by an unlisted assumption, or by proving an unlisted claim outright.
+- A claim that follows with no assumptions is shown with none. An assumption that's been proved from
+  other assumptions isn't listed, unless one of those has been proved with its help. Even so, a list
+  needn't be the shortest: another proof may assume less.
+
+**Unlocks** (src/analysis.stet)
+- The ranking has each open claim once, highest count first, and then by id.
+- A claim's count is exactly the number of open goals that would be established by accepting a proof
+  of it that uses nothing. `/unlocks` lists exactly those goals.
+
+**Plans** (src/planning.stet, src/gaps.stet and src/outlook.stet)
+- The waiting proofs are exactly the proposed and suspended ones, and none of them counts.
+- Every gap is open. Apart from the circular ones, the gaps are exactly the open claims with no
+  accepted or waiting proof.
+- A plan lists only gaps, waiting proofs and assumptions that count. Like a tree, it leaves out an
+  assumption that's been proved from others.
+- Each entry is there once, with the highest `blocks` first, and every `blocks` is exact.
+- Once its tasks are done, every target follows from its `assumes` alone. That doesn't mean that they
+  can be done: a plan may list a proof that no present member may accept.
+- Nothing is spare. Without any one task, some target stays open. Without any one assumption, some
+  target doesn't follow from the other listed ones.
+- No listed gap could be left out, even with every waiting proof and assumption. If one gap would be
+  enough with those, at most one is listed.
+
+The planner is proved for whatever targets, gaps and waiting proofs it's given. Passing it the right
+ones, finding the circular gaps, and turning its answer into ids, `circular` and `status` are only
+tested. That the gaps are enough to make a plan is checked on every call, which would otherwise get 500.
+
+**Reviews** (src/reviews.stet and src/standing.stet)
+- A proof's `version` changes exactly when it's reviewed, or one of its claims is reworded. That relies
+  on the database's rules below: a proof keeps its claims, and no revision or count of reviews falls.
+- A review is only saved if it gives the proof's present version, and the proof isn't withdrawn.
+- Nobody accepts a proof that they proposed, or whose author they are at the time.
+- Every acceptance is checked for a second person. That check refuses exactly when the reviewer wrote
+  one of the wordings being accepted, and the proof wasn't proposed for that wording. That it's given
+  the right wordings, and which claim its refusal names, are only tested.
+
+**Who may do what** (src/access.stet)
+
+The checks of a member's role are proved. That each route calls the right one, with the proof's real
+author, is only tested, as is keeping outsiders out.
+- Only a reviewer or a lead reviews a proof, and never its author.
+- Only a lead declares assumptions and goals, changes a title, adds a member or changes a role.
+- A proof's author and any lead may withdraw it or hand it over, and nobody else may.
+- A member may remove themselves, and only a lead may remove someone else.
 
 ### Checked by the database on every write
 These are checked at run time, for any route's or other program's insert, update or delete
