@@ -1,10 +1,5 @@
 # Notes
 
-## Open questions
-- Whose "own" is a proof that's been handed over? The ticket doesn't say. If it were only the new
-  author's, a lead could propose a proof, hand it to anyone and accept it alone, against rules 5 and 8.
-  So for now it's also its proposer's, for good. Someone who only held it in between may accept it.
-
 ## Rules that must always hold
 1. A claim is established exactly when it follows from the lead's assumptions by accepted proofs.
    Claims that support only each other never are.
@@ -51,6 +46,7 @@
 - A proof's new author may have any role, and isn't asked first. Its former author needn't be a member.
 - A proof may be handed to the reviewer who accepted it. That acceptance stands, since the proof wasn't
   theirs when they gave it, but they can't review it again while they're its author.
+- Someone who only held a proof between its proposer and its present author may accept it.
 - Whoever proposed a proof may reject it once it has another author, if their role allows.
 - Handing a proof to its present author is refused like any other handover, if it's withdrawn or
   they've left.
