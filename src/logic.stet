@@ -67,10 +67,22 @@ pub spec fn rests_on(top: Int, lemma: Int, rules: [Rule]) -> Bool {
   }
 }
 
-// The rules that lack nothing.
+// A rule that uses its own conclusion shows nothing.
+pub spec fn begs_the_question(rule: Rule) -> Bool {
+  any premise in rule.premises { premise == rule.conclusion }
+}
+
+// The same lemmas follow without the rules that do.
+pub proof fn begging_changes_no_status(lemma: Int, rules: [Rule], assumptions: [Size]) {
+  claim follows(lemma, rules, assumptions)
+    == follows(lemma, rules.filter(rule => not begs_the_question(rule)), assumptions)
+}
+
+// The rules that lack nothing, and don't beg the question.
 pub spec fn finished(theory: Theory) -> [Rule] {
   theory.rules.filter(rule => {
-    every premise in rule.premises { follows(premise, theory.rules, theory.assumptions) }
+    not begs_the_question(rule)
+      and every premise in rule.premises { follows(premise, theory.rules, theory.assumptions) }
   })
 }
 

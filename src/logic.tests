@@ -70,6 +70,14 @@ test "an unfinished rule changes no step" (rules: List<SmallRule>, assumed: Set<
   expect reasons(with_all) == reasons(with_finished)
 }
 
+test "a rule that uses its own conclusion changes no step" (
+  rules: List<SmallRule>,
+  assumed: Set<Lemma>,
+) {
+  others = rules.filter(small => not small.premises.has(small.conclusion))
+  expect reasons(theory_of(rules, assumed.keys())) == reasons(theory_of(others, assumed.keys()))
+}
+
 // Each established lemma, with the premises of its step, or none if that assumes it.
 fn reasons(theory: Theory) -> List<(Size, List<Size>?)> {
   theory.closure().steps.map(step => (step.lemma, step.rule.map(at => theory.rules[at].premises)))

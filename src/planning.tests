@@ -40,3 +40,15 @@ test "every plan meets the ticket's rules, by the slow model" {
     _ = checked_plan(project, [rng.below(project.size)])
   }
 }
+
+test "a proof that uses its own conclusion changes no plan for claims that are established" {
+  set_time_limit(120s)
+  var rng = random.new(4)
+  for _ in 0..4000 {
+    project = Sketch.random(edit rng)
+    others = project.accepted.filter(each => not each.premises.has(each.conclusion))
+    targets = sketch.following(others, project.assumed).keys().filter(_ => rng.below(2) == 0)
+    expect checked_plan(project, targets)
+      == checked_plan(Sketch { ..project, accepted: others }, targets)
+  }
+}
