@@ -25,6 +25,8 @@
 12. Asking for a plan changes nothing. A waiting proof counts toward no status, tree or unlock.
 13. Only a lead or a proof's present author hands it over, and only to a present member.
 14. Handing a proof over changes no claim's status, and no tree, unlock count or plan.
+15. A proof that uses its own conclusion changes no claim's status, and no established claim's tree or
+    assumptions.
 
 ## Other rules
 - A project always has a lead. A change that would leave it none gets 409.
@@ -39,8 +41,10 @@
   well as those that use it, and ends its assumption.
 - Only a new acceptance revives a suspended proof. Changing the wording back doesn't.
 - Changing a title, or sending the same statement again, suspends nothing.
-- A proof's argument and the claims that it names never change. It may use its own conclusion, which
-  never helps, but may not list a claim twice.
+- A proof's argument and the claims that it names never change. It may use its own conclusion, but may
+  not list a claim twice.
+- An accepted proof that uses its own conclusion is still an attempt at an open claim, and can make it
+  a circular gap.
 - Withdrawing a proof is final, and works on an accepted one too. Rejecting isn't: the latest review
   decides.
 - A proof's new author may have any role, and isn't asked first. Its former author needn't be a member.
@@ -58,9 +62,9 @@
 - Only accepted proofs count toward what remains and toward unlocks.
 - An open goal counts toward its own unlock count.
 - A claim that can be proved with no assumptions gets a tree with none. An assumption that's been
-  proved from others isn't listed as assumed, unless one of those has been proved with its help.
-  Apart from that, a tree needn't be the smallest, and neither it nor the lists drawn from it need
-  have the fewest assumptions.
+  proved from others isn't listed as assumed, unless one of those has been proved with its help,
+  by proofs that don't use their own conclusions. Apart from that, a tree needn't be the smallest, and
+  neither it nor the lists drawn from it need have the fewest assumptions.
 - A proof that's still missing something changes no tree.
 - A plan asks for no review that allowing more of the lead's assumptions would save.
 - A plan leaves out an assumption that's already been proved, as a tree does. That goes by the proofs

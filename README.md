@@ -108,6 +108,15 @@ The rest are under `/projects/:project`, where anyone but a member gets 404. A m
   50,000. At those quotas a read took about 0.3 s, and a ranking 13 s where every lemma unlocks all
   the others. The slowest plan that we could set up took 5 s, or 0.5 s with only 600 claims.
 
+### Circles
+A proof may use its own conclusion, but it shows nothing. It changes no status, no established claim's
+tree or assumptions, and doesn't bring an assumption that's been proved back into a plan.
+
+**A longer circle can change what a claim is shown to assume,** even if it shows nothing either. Say
+that 1 and 2 are assumptions, 1 is proved from 2, and goal 3 from 1 and 2, so that it assumes only 2.
+Accept a proof of 4 from 2, and one of 2 from 1 and 4, and it's shown to assume both. It still follows
+from what's listed. Rejecting or withdrawing either proof restores the shorter list.
+
 ### Plans
 A plan's targets are one claim, or all of the goals. Once its tasks are done, every target follows
 from its `assumes` alone, and no task or assumption is spare. **It needn't be the shortest plan:**
@@ -142,7 +151,8 @@ beside ids.
 - A new revision of one of its claims suspends a proposed or accepted proof, and nothing else does. A
   rejected or withdrawn one keeps its status. That a rewording saves a new revision is only tested.
 - A claim is established exactly when it follows from the assumptions and proofs that count. Claims
-  that support only each other never are.
+  that support only each other never are, and the same ones follow without the proofs that use their
+  own conclusions.
 
 **Trees, and what remains** (src/analysis.stet)
 - Every established claim has a tree, and no open one does. The tree includes that claim. Each step is
@@ -156,8 +166,9 @@ beside ids.
 - Those lists hide nothing. An established claim follows from its listed assumptions alone. An open
   one can't be helped by an unlisted assumption, or by proving an unlisted claim outright.
 - A claim that follows with no assumptions is shown with none. An assumption that's been proved from
-  other assumptions isn't listed, unless one of those has been proved with its help. Even so, a list
-  needn't be the shortest: another proof may assume less.
+  other assumptions isn't listed, unless one of those has been proved with its help, by proofs that
+  don't use their own conclusions. Even so, a list needn't be the shortest: another proof may assume
+  less.
 
 **Unlocks** (src/analysis.stet)
 - The ranking has each open claim once, highest count first, and then by id.
@@ -231,7 +242,9 @@ These are checked at run time, for any route's or other program's insert, update
 - **That asking for a plan changes nothing, and gets the same one each time** (src/plans.tests).
 - **That a handover changes no status, tree, unlock count or plan,** and the order of its refusals
   (src/handovers.tests).
-- **That a proof which is missing something changes no tree.** src/logic.tests tries generated ones.
+- **That a proof changes no tree if it's missing something, or uses its own conclusion.**
+  src/logic.tests tries generated ones, and src/planning.tests compares what established claims' plans
+  assume, with and without the second kind.
 - **Roles, and keeping projects apart.** src/access.tests tries every project's route as each role
   and as an outsider. It also runs a scene with and without a project's contents, and compares all
   that an outsider is sent. Nothing in the database says that only a lead declares things, retitles or

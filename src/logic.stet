@@ -269,7 +269,9 @@ fn Theory.finished_rules(self, unaided: Closure) -> List<Rule> {
   var all = copy unaided
   all.settle(self, @assumptions.map(lemma => Step { lemma, rule: none }), proof_only(@assumptions))
   proof solution_is_exact(all, self, @assumptions)
-  @rules.filter(rule => rule.premises.all(premise => all.is_established[premise]))
+  @rules.filter(rule => {
+    rule.premises.all(premise => all.is_established[premise] and premise != rule.conclusion)
+  })
 }
 
 // Returns a graph from each lemma to the premises of all of its rules.

@@ -41,14 +41,22 @@ test "every plan meets the ticket's rules, by the slow model" {
   }
 }
 
-test "a proof that uses its own conclusion changes no plan for claims that are established" {
+test "a proof that uses its own conclusion doesn't change what established claims' plans assume" {
   set_time_limit(120s)
   var rng = random.new(4)
   for _ in 0..4000 {
     project = Sketch.random(edit rng)
     others = project.accepted.filter(each => not each.premises.has(each.conclusion))
     targets = sketch.following(others, project.assumed).keys().filter(_ => rng.below(2) == 0)
-    expect checked_plan(project, targets)
-      == checked_plan(Sketch { ..project, accepted: others }, targets)
+    without = Sketch { ..project, accepted: others }
+    (found, expected) = (checked_plan(project, targets), checked_plan(without, targets))
+    expect Set.of(found.assumes.map(each => each.index))
+      == Set.of(expected.assumes.map(each => each.index))
+
+    // It can make circular gaps, which `blocks` takes as given.
+    if Set.of(project.plain_gaps() + project.circular_gaps())
+        == Set.of(without.plain_gaps() + without.circular_gaps()) {
+      expect found == expected
+    }
   }
 }
