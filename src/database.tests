@@ -286,6 +286,7 @@ test "an older proof can be handed over, and its first author still can't accept
     team = Team { path, lead: ann, reviewer: bo, researcher: bo }
     expect team.hand_over(ann, 1, "bo").status() == 204
     expect team.author(1) == "bo" and team.is_established(1)
+    expect team.get("/proofs/1").text_at("proposer") == "ann"
     expect team.review_now(ann, 1, "accepted").text_at("code") == "own_proof"
   })
 }

@@ -218,3 +218,48 @@ test "a handover doesn't let a wording's writer accept the proof" {
     expect_own_wording(team.review_now(team.lead, 1, "accepted"), 2)
   })
 }
+
+// ## Who proposed it
+
+fn Team.expect_names(self, author: Str, proposer: Str) {
+  for (path, at) in [("/proofs/1", ""), ("/proofs", "items.0.")] {
+    shown = @lead.get("{@path}{path}")
+    expect shown.text_at("{at}author") == author and shown.text_at("{at}proposer") == proposer
+  }
+}
+
+test "a proof shows its proposer once it's handed to its reviewer, and after they've left" {
+  with_server(() => {
+    team = new_team()
+    roz = team.add_member("roz", "researcher")
+    _ = team.add_accepted(team.add_claim("a"), [])
+    team.expect_names(author: "team-researcher", proposer: "team-researcher")
+
+    expect team.hand_over(team.researcher, 1, "team-reviewer").status() == 204
+    team.expect_names(author: "team-reviewer", proposer: "team-researcher")
+    expect team.proof_status(1) == "accepted" and team.version(1) == 2
+
+    expect team.researcher.delete("{team.path}/members/team-researcher").status() == 204
+    expect team.hand_over(team.lead, 1, "roz").status() == 204
+    expect team.withdrawal_by(team.lead) == 204
+    team.expect_names(author: "roz", proposer: "team-researcher")
+    expect roz.get("{team.path}/proofs/1").text_at("status") == "withdrawn"
+  })
+}
+
+test "a proof shows the proposer who can't accept it, and someone who held it in between can" {
+  with_server(() => {
+    team = new_team()
+    _ = team.add_member("roz", "researcher")
+    body = team.proof_body(team.add_claim("a"), [])
+    expect team.lead.post("{team.path}/proofs", body).status() == 201
+    expect team.hand_over(team.lead, 1, "team-reviewer").status() == 204
+    expect_refusal(team.review_now(team.reviewer, 1, "accepted"), 403, "own_proof")
+
+    expect team.hand_over(team.reviewer, 1, "roz").status() == 204
+    team.expect_names(author: "roz", proposer: "team-lead")
+    expect_refusal(team.review_now(team.lead, 1, "accepted"), 403, "own_proof")
+    team.accept(1)
+    expect team.is_established(1)
+  })
+}
