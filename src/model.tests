@@ -209,6 +209,8 @@ fn Model.hand_over(edit self, by: Person, at: Int, to: Person) {
     expect status == 204
     handed.author = to
   }
+
+  expect @team.get("/proofs/{at + 1}").text_at("proposer") == @client(@proofs[at].proposer).name
 }
 
 fn Model.review(edit self, by: Person, at: Int, verdict: Verdict) {
@@ -257,6 +259,7 @@ fn Model.check_lists(edit self) {
   expect proofs.int_at("items.size") == @proofs.size
   for at, each in @proofs {
     expect proofs.text_at("items.{at}.author") == @client(each.author).name
+    expect proofs.text_at("items.{at}.proposer") == @client(each.proposer).name
   }
 
   for at, edit each in @proofs {
