@@ -27,6 +27,7 @@
 14. Handing a proof over changes no claim's status, and no tree, unlock count or plan.
 15. A proof that uses its own conclusion changes no claim's status, and no established claim's tree or
     assumptions.
+16. A proof always shows who proposed it.
 
 ## Other rules
 - A project always has a lead. A change that would leave it none gets 409.

@@ -95,6 +95,8 @@ The rest are under `/projects/:project`, where anyone but a member gets 404. A m
 | `GET /plan` | researcher | The same, for all of the goals at once |
 
 - A `revision` or a `version` is the one that you read. If it has changed since, you get 409.
+- A proof shows its `author`, who looks after it now, and its `proposer`, which never changes, even if
+  they leave.
 - You can't accept a proof that you proposed, even after it's been handed over. That gets 403 with the
   code `own_proof`, as any review by its present author does.
 - You can't accept a proof if you wrote the present wording of a claim that it proves or uses, and did
@@ -233,10 +235,10 @@ These are checked at run time, for any route's or other program's insert, update
 
 ### Only tested
 - **Saving and loading rows, and the replies.** src/model.tests runs generated histories in two
-  projects, on the server and on a plain model. It compares claims, proofs' statuses, versions and
-  authors, who may accept them or hand them over, trees, `/remaining` and `/goals`, and accepts each
-  ranked lemma to see that its count comes true. It checks plans too, and then does the last one's
-  tasks to see that every goal is established.
+  projects, on the server and on a plain model. It compares claims, proofs' statuses, versions,
+  authors and proposers, who may accept them or hand them over, trees, `/remaining` and `/goals`, and
+  accepts each ranked lemma to see that its count comes true. It checks plans too, and then does the
+  last one's tasks to see that every goal is established.
 - **Circular gaps.** src/gaps.tests and src/planning.tests compare thousands of small random projects
   with a slow model, which is src/sketch.tests.
 - **That asking for a plan changes nothing, and gets the same one each time** (src/plans.tests).

@@ -93,6 +93,7 @@ data ProofView is Json {
   status: ProofStatus,
   version: Int,
   author: Text,
+  proposer: Text,
   proves: CitationView,
   uses: List<CitationView>,
   argument: Text? = none,  // A list leaves this out.
@@ -107,6 +108,7 @@ fn views(member: Member, edit tx: Tx, rows: [ProofRow]) -> List<ProofView> {
       status: found.status(present),
       version: found.version(present),
       author: rows[at].author,
+      proposer: rows[at].proposer,
       proves: citation_view(found.proves, present),
       uses: found.uses.map(used => citation_view(used, present)),
     })
