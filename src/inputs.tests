@@ -56,3 +56,71 @@ test "the filters that exist work, and a stranger's refusal comes first" {
     expect anonymous().get("/healthz?x=1").status() == 200
   })
 }
+
+// What README.md says that each read takes.
+fn taken_by(route: Str) -> List<Text> {
+  match route.trim_prefix("/projects/:project") {
+    "/proofs" => ["proves", "uses", "after", "limit"]
+    "/projects" | "/members" | "/claims" | "/goals" => ["after", "limit"]
+    "/claims/:id/wordings" | "/proofs/:id/reviews" => ["after", "limit"]
+    "/ranking" => ["limit"]
+    else => []
+  }
+}
+
+// This finds each route by itself, including any that's added later. Claim 3 and proof 3 exist.
+fn Team.each_read(self, check: fn(Str, [Text])) {
+  _ = @add_accepted(3, [])
+  reads = scenarios.served_routes()
+    .filter(((method, route)) => { method == "GET" and route.starts_with("/projects") })
+
+  expect reads.size >= 15
+  for (_, route) in reads {
+    check(route.replace("/projects/:project", @path).replace(":id", "3"), taken_by(route))
+  }
+}
+
+test "every read of a project takes just its own parameters, and tells a stranger nothing" {
+  with_project(team => {
+    out = add_account("out")
+    team.each_read((path, taken) => {
+      for name in ["proves", "uses", "after", "limit", "status", "id", "project", "Limit"] {
+        asked = "{path}?{name}={if name == "after" { "" } else { "1" }}"
+        reply = team.researcher.get(asked)
+        if taken.has(name) { expect reply.status() == 200 } else { expect_unknown(reply, name) }
+        expect anonymous().get(asked).status() == 401
+        if path != "/projects" {
+          refusal = out.get(asked)
+          expect refusal.status() == 404 and refusal.body == out.get(path).body
+        }
+      }
+    })
+  })
+}
+
+test "an unknown parameter is refused however it's written, and whatever is beside it" {
+  with_project(team => team.each_read((path, taken) => {
+    for (query, name) in [
+      ("x", "x"),
+      ("x=", "x"),
+      ("&x=1&x=2&", "x"),
+      ("limit%5B%5D=1", "limit[]"),
+      ("limit+=1", "limit "),
+      ("%22%C3%A9%0A=1", "\"é\n"),
+      ("%FF=1", "\u{fffd}"),
+      ("{taken.map(each => "{each}=junk&").join("")}x=1", "x"),
+    ] {
+      expect_unknown(team.researcher.get("{path}?{query}"), name)
+    }
+
+    expect team.researcher.get("{path}?=1").text_at("code") == "unknown_parameter"
+    expect team.researcher.get("{path}?&").status() == 200
+  }))
+}
+
+test "a parameter's name may be escaped, and a write still ignores its query" {
+  with_project(team => {
+    expect ids(team.get("/proofs?%75ses=2")) == [1]
+    expect team.lead.put("{team.path}/goals/1?x=1", "").status() == 204
+  })
+}
