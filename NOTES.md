@@ -28,9 +28,13 @@
 15. A proof that uses its own conclusion changes no claim's status, and no established claim's tree or
     assumptions.
 16. A proof always shows who proposed it.
+17. A read of a project refuses any query parameter that it doesn't take, and tells an outsider nothing
+    by it.
 
 ## Other rules
 - A project always has a lead. A change that would leave it none gets 409.
+- A member's read is refused for an unknown parameter before a bad value, or a claim or proof that
+  doesn't exist. A write ignores its query.
 - A lead may add any account to a project, without asking its owner. Any member may leave.
 - A retry of leaving gets 404, or 409 `already_done` under the same `Idempotency-Key`.
 - What a member proposed, worded or accepted still counts after they leave, or are removed or demoted.

@@ -74,14 +74,14 @@ The rest are under `/projects/:project`, where anyone but a member gets 404. A m
 | `PUT /members/:name` `{role}` | lead | |
 | `DELETE /members/:name` | that member, or lead | The last lead gets 409 |
 | `POST /claims` `{title, statement}` | researcher | Adds a lemma or a theorem, at revision 1 |
-| `GET /claims`, `/claims/:id` | researcher | With a `status` of `open` or `established` |
+| `GET /claims`, `/claims/:id` | researcher | Each claim shows its `status`, which is `open` or `established` |
 | `PUT /claims/:id/title` `{title}` | lead | Suspends nothing |
 | `PUT /claims/:id/statement` `{revision, statement}` | researcher | Rewords it, which suspends every proof that proves or uses it, and ends its assumption |
 | `GET /claims/:id/wordings` | researcher | Its history |
 | `PUT /assumptions/:id` `{revision}`, `DELETE` | lead | Allows the claim as an assumption, or stops |
 | `PUT /goals/:id`, `DELETE` | lead | Makes the claim a goal, or stops |
 | `POST /proofs` `{proves, uses, argument}` | researcher | `proves`, and each of `uses`, is an `{id, revision}` |
-| `GET /proofs?proves=&uses=`, `/proofs/:id` | researcher | With a `status` of `proposed`, `accepted`, `suspended`, `rejected` or `withdrawn` |
+| `GET /proofs`, `/proofs/:id` | researcher | Each proof shows its `status`, which is `proposed`, `accepted`, `suspended`, `rejected` or `withdrawn` |
 | `DELETE /proofs/:id` | its author, or lead | Withdraws it |
 | `PUT /proofs/:id/author` `{name}` | its author, or lead | Hands it over to that member, and changes nothing else about it. A withdrawn proof gets 409 `withdrawn`, and a name that isn't a present member's gets 400 `not_a_member` |
 | `POST /proofs/:id/reviews` `{verdict, version, comment?}` | reviewer, but not its author | `accepted` or `rejected`, for its claims as they're now worded. Accepting revives a suspended proof |
@@ -89,7 +89,7 @@ The rest are under `/projects/:project`, where anyone but a member gets 404. A m
 | `GET /claims/:id/tree` | researcher | What it `assumes`, and its `steps`, or 409 if it's open. Each step comes after those it `uses`, and a shared lemma appears once |
 | `GET /claims/:id/remaining` | researcher | The assumptions and open claims beneath it, with what each competing proof is `missing` |
 | `GET /goals` | researcher | For each goal, the ids of those assumptions and open claims |
-| `GET /ranking?limit=` | researcher | Every open claim, by how many goals it `unlocks` alone, and then by id |
+| `GET /ranking` | researcher | Every open claim, by how many goals it `unlocks` alone, and then by id |
 | `GET /claims/:id/unlocks` | researcher | Which goals those are |
 | `GET /claims/:id/plan` | researcher | What to `prove` and `review` to establish it, and what it then `assumes` (see Plans) |
 | `GET /plan` | researcher | The same, for all of the goals at once |
@@ -104,11 +104,23 @@ The rest are under `/projects/:project`, where anyone but a member gets 404. A m
   reason, and the error names the lowest such claim. Another reviewer may accept it, or someone else
   may propose it afresh.
 - Lists other than the ranking and a plan's come in pages of up to 100. Pass a page's `next` as `?after=`.
-- An error is `{"error", "code"?}`. To retry a write in a project safely, send an `Idempotency-Key`.
+- An error is `{"error", "code"?, "field"?}`. To retry a write in a project safely, send an
+  `Idempotency-Key`.
 - A project can have 10,000 claims, and 25,000 proofs that aren't withdrawn, with 100,000 uses
   between them. A title can have 200 characters, a statement or a comment 20,000, and an argument
   50,000. At those quotas a read took about 0.3 s, and a ranking 13 s where every lemma unlocks all
   the others. The slowest plan that we could set up took 5 s, or 0.5 s with only 600 claims.
+
+### Query parameters
+| `GET` of | Takes |
+|-|-|
+| `/proofs` | `after` and `limit`. `proves` and `uses` are each a claim's id, and keep just the proofs that prove or use it |
+| `/projects`, `/members`, `/claims`, `/goals`, `/claims/:id/wordings` and `/proofs/:id/reviews` | `after` and `limit` |
+| `/ranking` | `limit` |
+| Anything else in a project | None |
+
+Any other parameter gets 400 with the code `unknown_parameter`, and the error names the first one.
+Nothing filters by `status`. An outsider still gets 404, and a caller who isn't signed in gets 401.
 
 ### Circles
 A proof may use its own conclusion, but it shows nothing. It changes no status, no established claim's
@@ -247,6 +259,8 @@ These are checked at run time, for any route's or other program's insert, update
 - **That a proof changes no tree if it's missing something, or uses its own conclusion.**
   src/logic.tests tries generated ones, and src/planning.tests compares what established claims' plans
   assume, with and without the second kind.
+- **Which query parameters each read takes.** src/inputs.tests finds every read of a project by itself,
+  and tries each as a member, an outsider and a stranger.
 - **Roles, and keeping projects apart.** src/access.tests tries every project's route as each role
   and as an outsider. It also runs a scene with and without a project's contents, and compares all
   that an outsider is sent. Nothing in the database says that only a lead declares things, retitles or

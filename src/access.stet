@@ -12,6 +12,7 @@ import server/owned
 import server/row_ids
 import server/tables { Admits, OfTenant }
 import server/verbs
+import ./inputs
 import ./standing { Citation }
 
 // ## Accounts
@@ -62,16 +63,17 @@ pub Role is Row
 data Membership is Row { role: Role }
 pub type Seats = tables.Seats<Membership>
 
-// A caller who belongs to the project in the path. Anyone else gets 404.
+// A caller who belongs to the project in the path. Anyone else gets 404, whatever their query has.
 pub check Member { project: owned.Tenant, pub name: Text, role: Role }
 
-data InProject { project: Text }
+data InProject { project: Text, request: http.Request }
 
 pub Member is verbs.Caller<Text> {
   checks = ["member"]
 
   fn admit(take by: SignedIn<Text>, given: InProject, edit tx: Tx) -> Member {
     (project, membership) = Seats.admit_in(edit tx, by.owner(), given.project)
+    if not given.request.may_write() { inputs.refuse_unknown_parameters(given.request) }
     Member { project, name: by.id, role: membership.role }
   }
 

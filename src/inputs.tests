@@ -118,7 +118,11 @@ test "an unknown parameter is refused however it's written, and whatever is besi
   }))
 }
 
-test "a parameter's name may be escaped, and a write still ignores its query" {
+test "an unknown parameter is refused before a missing proof" {
+  with_project(team => expect_unknown(team.get("/proofs/3?x=1"), "x"))
+}
+
+test "a parameter's name may be escaped, and a write ignores its query" {
   with_project(team => {
     expect ids(team.get("/proofs?%75ses=2")) == [1]
     expect team.lead.put("{team.path}/goals/1?x=1", "").status() == 204

@@ -31,8 +31,14 @@ fn add_project(founder: SignedIn<Text>, edit tx: Tx, new: NewProject) -> Created
   )
 }
 
-fn list_projects(user: SignedIn<Text>, paging: Paging) -> Page<Project> {
-  db.page<Project>(access.projects_of(user), "title, id", paging.page())
+// Admitting a `Member` checks the query of every other read.
+fn list_projects(
+  user: SignedIn<Text>,
+  request: http.Request,
+  paging: http.Later<Paging>,
+) -> Page<Project> {
+  inputs.refuse_unknown_parameters(request)
+  db.page<Project>(access.projects_of(user), "title, id", paging.read().page())
 }
 
 data Seat is Json, Row { name: Text, role: Role }
