@@ -119,17 +119,27 @@ fn views(member: Member, edit tx: Tx, rows: [ProofRow]) -> List<ProofView> {
 
 data Filter is http.Query { proves: Int? = none, uses: Int? = none }
 
-fn list_proofs(member: Member, edit tx: Tx, filter: Filter, paging: Paging) -> Page<ProofView> {
-  var rows = stored.proof_rows(member)
-  if filter.proves is some(id) { rows = rows.where("claim_id = {id}") }
-  if filter.uses is some(id) {
-    premises = access.premises(member)
-    rows =
-      rows.where("id in (select premise.proof_id from {premises} where premise.claim_id = {id})")
-  }
+data Matched is Row { id: Int }
 
-  page = tx.page<ProofRow>(rows, "id", paging.page())
-  Page { items: views(member, edit tx, page.items), next: page.next }
+// This mustn't be a join or an `in`. Postgres takes a project that it hasn't analyzed to have one
+// row in each table, and would compare every pair. It can only intersect by sorting or hashing.
+fn matching(member: Member, filter: Filter) -> sql.Rows<Matched> {
+  var proofs = access.proofs(member)
+  if filter.proves is some(id) { proofs = proofs.where("claim_id = {id}") }
+  used = filter.uses else return "select id from {proofs}"
+  """
+    select id from {proofs}
+    intersect select proof_id from {access.premises(member)} where claim_id = {used}
+    """
+}
+
+fn list_proofs(member: Member, edit tx: Tx, filter: Filter, paging: Paging) -> Page<ProofView> {
+  page = tx.page<Matched>(matching(member, filter), "id", paging.page())
+  rows = tx.all<ProofRow>("""
+    select * from {stored.proof_rows(member)} found
+    where id = any({page.items.map(matched => matched.id)}) order by id
+    """)
+  Page { items: views(member, edit tx, rows), next: page.next }
 }
 
 fn show_proof(member: Member, edit tx: Tx, id: Int) -> ProofView {
