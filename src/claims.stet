@@ -57,11 +57,14 @@ fn add_wording(member: Member, edit tx: Tx, wording: Citation, statement: Str) {
 
 data Worded is Row { id: Int, revision: Int, statement: Text }
 
+// The subquery finds each wording by its key. In a project that Postgres hasn't analyzed, a join
+// would go through all of them for each claim.
 fn worded_claims(member: Member) -> sql.Rows<Worded> {
   """
-    select claim.id, claim.revision, wording.statement
-    from {access.claims(member)} join {access.wordings(member)}
-    on wording.claim_id = claim.id and wording.revision = claim.revision
+    select claim.id, claim.revision, (
+      select wording.statement from {access.wordings(member)}
+      where wording.claim_id = claim.id and wording.revision = claim.revision) as statement
+    from {access.claims(member)}
     """
 }
 
