@@ -110,6 +110,8 @@ The rest are under `/projects/:project`, where anyone but a member gets 404. A m
   between them. A title can have 200 characters, a statement or a comment 20,000, and an argument
   50,000. At those quotas a read took about 0.3 s, and a ranking 13 s where every lemma unlocks all
   the others. The slowest plan that we could set up took 5 s, or 0.5 s with only 600 claims.
+- A page of a list takes under a second at those quotas, even in a project that Postgres hasn't
+  analyzed yet.
 
 ### Query parameters
 | `GET` of | Takes |
@@ -275,3 +277,6 @@ These are checked at run time, for any route's or other program's insert, update
   `valgrind`, it repeats the reads under that, as a slower machine. test/largest_plans.py times plans
   in six hard shapes with 600 claims, and in the slowest at the quotas, while other requests go on.
   slow/plans.py tries all six at the quotas, and has to be run by hand.
+- **That lists are quick without upkeep.** test/lists.py times each paged list at the quotas, while
+  Postgres's statistics are missing, out of date or right. slow/new_project.py builds a project by the
+  API beside six large ones, and lists a lemma's users. That has to be run by hand too.

@@ -61,6 +61,9 @@ fn all_claims(member: Member, edit tx: Tx) -> List<Claim> {
 }
 
 fn all_proofs(member: Member, edit tx: Tx, rows: sql.Rows<ProofRow>) -> List<Proof> {
+  // Postgres only hashes a long list of ids if it plans the statement for that list. A plan that it
+  // has kept may search the whole list for each premise. This lasts until the snapshot ends.
+  _ = tx.one<Text>("select set_config('plan_cache_mode', 'force_custom_plan', true)")
   with_uses(member, edit tx, tx.all<ProofRow>("select * from {rows} found order by id"))
 }
 
