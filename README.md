@@ -111,7 +111,7 @@ The rest are under `/projects/:project`, where anyone but a member gets 404. A m
   50,000. At those quotas a read took about 0.3 s, and a ranking 13 s where every lemma unlocks all
   the others. The slowest plan that we could set up took 5 s, or 0.5 s with only 600 claims.
 - A page of a list takes under a second at those quotas, even in a project that Postgres hasn't
-  analyzed yet.
+  analyzed yet. Withdrawn proofs are outside the quotas, so a page of very wide ones can take longer.
 
 ### Query parameters
 | `GET` of | Takes |
