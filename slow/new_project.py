@@ -8,17 +8,12 @@ statistics are from before it began. That takes some minutes, so the gate doesn'
 import contextlib, io, pathlib, random, sys, time
 
 sys.path.insert(0, str(pathlib.Path(__file__).parent.parent / "test"))
-from largest import PORT, call, cite, run_sql, serving
-from largest_plans import Project, add_accounts
+from support.rows import run_sql
+from support.server import PORT, QUOTAS, add_accounts, call, cite, serving, start_project
+from support.shapes import Project
 
 CLAIMS, PROOFS = 5_000, 14_000
 TABLES = ["claim", "wording", "proof", "premise", "review"]
-
-
-def start_project(ann):
-    project = call(ann, "POST", "/projects", {"title": "one of seven"}, 201)["id"]
-    call(ann, "PUT", f"/projects/{project}/members/bo", {"role": "reviewer"}, 204)
-    return project
 
 
 def build(ann, at):
@@ -35,15 +30,15 @@ def build(ann, at):
 
 
 with serving(PORT):
-    ann = add_accounts()
+    ann, _ = add_accounts()
     run_sql("", "".join(f"alter table {table} set (autovacuum_enabled = false);" for table in TABLES))
-    largest = Project(10_000, 25_000, 100_000)
+    largest = Project(*QUOTAS)
     largest.fill(1)
     for _ in range(6):
-        largest.save(start_project(ann))
+        largest.save(start_project(ann, "large"))
     run_sql("", f"analyze {', '.join(TABLES)}")
 
-    at = f"/projects/{start_project(ann)}"
+    at = "/projects/" + start_project(ann, "new")
     with contextlib.redirect_stdout(io.StringIO()):
         uses = build(ann, at)
     for lemma in [400, CLAIMS]:

@@ -1,5 +1,5 @@
 #!/usr/bin/env python3
-"""Tries every shape in test/largest_plans.py with all the proofs that the quotas allow. Saving them
+"""Tries every shape in test/support/shapes.py with all the proofs that the quotas allow. Saving them
 takes some minutes, so the gate doesn't run this. After `stet build`, run it on an empty database:
 
     DATA=$(mktemp -d) PORT=8090 PROGRAM=tmp/main kit/bin/with-database slow/plans.py
@@ -7,10 +7,11 @@ takes some minutes, so the gate doesn't run this. After `stet build`, run it on 
 import pathlib, sys
 
 sys.path.insert(0, str(pathlib.Path(__file__).parent.parent / "test"))
-from largest_plans import PORT, SHAPES, Project, add_accounts, check, serving
+from support.server import MAX_PROOFS, MAX_USES, PORT, QUOTAS, add_accounts, serving
+from support.shapes import SHAPES, Project, check_plans
 
 with serving(PORT):
-    ann = add_accounts()
+    ann, _ = add_accounts()
     for shape in SHAPES:
-        check(ann, shape, Project(600, 25_000, 100_000), seconds=1)
-        check(ann, shape, Project(10_000, 25_000, 100_000), seconds=120)
+        check_plans(ann, shape, Project(600, MAX_PROOFS, MAX_USES), seconds=1)
+        check_plans(ann, shape, Project(*QUOTAS), seconds=120)

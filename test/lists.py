@@ -2,12 +2,12 @@
 """Times every paged list in a project at the quotas, while Postgres's statistics are wrong about it in
 each of several ways. A page has to take under a second, and have the right items."""
 import os, time
-from largest import CLAIMS, PORT, PROOFS, call, run_sql, serving
-from largest_plans import add_accounts
+from support.rows import run_sql
+from support.server import MAX_CLAIMS, MAX_PROOFS, PORT, add_accounts, call, serving
 
 TABLES = "project, st_seat, claim, wording, proof, premise, review"
 MANY = 2_000  # Ann's projects, this one's members, claim 1's wordings and proof 1's reviews.
-LATE = CLAIMS - 100  # The lists that are sorted by id are also read from after this one.
+LATE = MAX_CLAIMS - 100  # The lists that are sorted by id are also read from after this one.
 
 
 def loosen_tables():
@@ -38,7 +38,7 @@ def add_projects(first, last, lead, claims, proofs):
           select p, n, r, 'wording ' || r, 'ann' from {ids}, generate_series(1, {claims}) n, generate_series(1, 4) r;
         insert into proof (project, id, claim_id, revision, proposed_revision, use_count,
             argument, proposer, author, decision, review_count)
-          select p, n, case when n % 2 = 0 then 2 else n % {CLAIMS} end, 4, 4, 4,
+          select p, n, case when n % 2 = 0 then 2 else n % {MAX_CLAIMS} end, 4, 4, 4,
             'clearly', 'ann', 'ann', 'accepted', 1
           from {ids}, generate_series(1, {proofs}) n;
         insert into premise (project, proof_id, claim_id, revision, proposed_revision)
@@ -51,8 +51,8 @@ def add_projects(first, last, lead, claims, proofs):
 
 def proofs_with(proves=None, uses=None):
     """As saved above, claim 3 has thousands of users, claim 400 has a few, and the last has none."""
-    return [n for n in range(1, PROOFS + 1)
-            if proves in [None, 2 if n % 2 == 0 else n % CLAIMS]
+    return [n for n in range(1, MAX_PROOFS + 1)
+            if proves in [None, 2 if n % 2 == 0 else n % MAX_CLAIMS]
             and uses in [None, 3 + n % 3, 10 + n % 2999, 3010 + n % 2999, 6010 + n % 2999]]
 
 
@@ -61,7 +61,7 @@ AT = f"/projects/{ANNS[0]}"
 
 
 def add_anns_projects():
-    add_projects(1, 1, "'ann'", CLAIMS, PROOFS)
+    add_projects(1, 1, "'ann'", MAX_CLAIMS, MAX_PROOFS)
     add_projects(2, MANY, "'ann'", 0, 0)
     run_sql(ANNS[0], f"""
         insert into st_seat (tenant, who, role) select :'p', 'm' || 10000 + n, 'researcher' from generate_series(2, {MANY}) n;
@@ -88,9 +88,9 @@ def pages(late):
     yield f"{AT}/members", "name", ["ann"] + [f"m{10_000 + n}" for n in range(2, MANY + 1)]
     yield f"{AT}/claims/1/wordings", "revision", range(1, MANY + 1)
     yield f"{AT}/proofs/1/reviews", "number", range(1, MANY + 1)
-    by_id = {"claims?": range(1, CLAIMS + 1), "goals?": range(1, CLAIMS + 1)}
+    by_id = {"claims?": range(1, MAX_CLAIMS + 1), "goals?": range(1, MAX_CLAIMS + 1)}
     for proves in [None, 2]:
-        for uses in [None, 3, 400, CLAIMS]:
+        for uses in [None, 3, 400, MAX_CLAIMS]:
             query = "".join(f"{name}={id}&" for name, id in [("proves", proves), ("uses", uses)] if id)
             by_id[f"proofs?{query}"] = proofs_with(proves, uses)
     for path, ids in by_id.items():
@@ -117,14 +117,14 @@ def check_lists(ann, late):
 
 
 def check():
-    ann = add_accounts()
+    ann, _ = add_accounts()
     loosen_tables()
     print("Nothing has been analyzed.")
     add_anns_projects()
     late = cursor_after_late(ann)
     check_lists(ann, late)
 
-    for count, claims, proofs in [(5_000, 1, 1), (6, CLAIMS, PROOFS)]:
+    for count, claims, proofs in [(5_000, 1, 1), (6, MAX_CLAIMS, MAX_PROOFS)]:
         print(f"It's new, beside {count} projects of {claims} claims.")
         run_sql("", f"truncate {TABLES}")
         add_projects(MANY + 1, MANY + count, "p", claims, proofs)
@@ -142,7 +142,6 @@ def planning(mode):
     return ["env", f"DATABASE_URL={url}{'&' if '?' in url else '?'}options=-c%20plan_cache_mode%3D{mode}"]
 
 
-if __name__ == "__main__":
-    # Postgres plans a statement for its values, or once for any values, as it sees fit.
-    with serving(PORT, planning("force_custom_plan")), serving(PORT + 1, planning("force_generic_plan")):
-        check()
+# Postgres plans a statement for its values, or once for any values, as it sees fit.
+with serving(PORT, runner=planning("force_custom_plan")), serving(PORT + 1, runner=planning("force_generic_plan")):
+    check()
