@@ -3,7 +3,7 @@
 one ring of goals, so that each lemma unlocks all of them. It prints how long each request took."""
 import shutil
 from concurrent.futures import ThreadPoolExecutor
-from support.rows import run_sql
+from support.rows import insert, insert_acceptances, insert_first_wordings, run_sql
 from support.server import MAX_CLAIMS, MAX_PROOFS, PORT, add_accounts, call, cite, serving, start_project
 
 
@@ -17,34 +17,21 @@ def read_on_a_slower_machine(token, paths):
 
 
 def add_all_claims_but_one(project):
-    run_sql(project, f"""
-        insert into claim (project, id, title, revision, is_goal)
-          select :'p', n, repeat('t', 200), 1, true from generate_series(1, {MAX_CLAIMS - 1}) n;
-        insert into wording (project, claim_id, revision, statement, author)
-          select :'p', n, 1, 'it holds', 'ann' from generate_series(1, {MAX_CLAIMS - 1}) n;
-        """)
+    run_sql(project, insert("claim", f"generate_series(1, {MAX_CLAIMS - 1}) n", id="n"), insert_first_wordings())
 
 
 def add_all_proofs_but_one(project):
     """Each claim follows from the one before, and the other proofs use six claims each."""
-    run_sql(project, f"""
-        insert into proof (project, id, claim_id, revision, proposed_revision, use_count,
-            argument, proposer, author, decision, review_count)
-          select :'p', n, (n - 1) % {MAX_CLAIMS} + 1, 1, 1, case when n <= {MAX_CLAIMS} then 1 else 6 end,
-            'clearly', 'ann', 'ann', 'accepted', 1
-          from generate_series(1, {MAX_PROOFS - 1}) n;
-        insert into review (project, proof_id, number, version, verdict, reviewer, comment)
-          select project, id, 1, 1 + use_count, 'accepted', 'bo', '' from proof where project = :'p';
-        insert into premise (project, proof_id, claim_id, revision, proposed_revision)
-          select project, id,
-            case when use_count = 1 then (claim_id + {MAX_CLAIMS} - 2) % {MAX_CLAIMS} + 1
-              else (id * 7919 + k * (id % 1499 + 1)) % {MAX_CLAIMS} + 1 end, 1, 1
-          from proof, generate_series(1, use_count) k where project = :'p';
-        """)
-
-
-def cite(claim):
-    return {"id": claim, "revision": 1}
+    previous = f"(claim_id + {MAX_CLAIMS} - 2) % {MAX_CLAIMS} + 1"
+    scattered = f"(id * 7919 + k * (id % 1499 + 1)) % {MAX_CLAIMS} + 1"
+    run_sql(
+        project,
+        insert("proof", f"generate_series(1, {MAX_PROOFS - 1}) n", id="n", claim_id=f"(n - 1) % {MAX_CLAIMS} + 1",
+               use_count=f"case when n <= {MAX_CLAIMS} then 1 else 6 end"),
+        insert_acceptances(),
+        insert("premise", "proof, generate_series(1, use_count) k where project = :'p'", proof_id="id",
+               claim_id=f"case when use_count = 1 then {previous} else {scattered} end"),
+    )
 
 
 def check():

@@ -2,7 +2,7 @@
 """Times every paged list in a project at the quotas, while Postgres's statistics are wrong about it in
 each of several ways. A page has to take under a second, and have the right items."""
 import os, time
-from support.rows import run_sql
+from support.rows import insert, run_sql
 from support.server import MAX_CLAIMS, MAX_PROOFS, PORT, add_accounts, call, serving
 
 TABLES = "project, st_seat, claim, wording, proof, premise, review"
@@ -29,24 +29,21 @@ def tenant(number):
 def add_projects(first, last, lead, claims, proofs):
     """Every claim is a goal and has been reworded, and every proof is accepted."""
     ids = f"(select {tenant('n')} from generate_series({first}, {last}) n) ids (p)"
-    run_sql("", f"""
-        insert into project select p, 'a title' from {ids};
-        insert into st_seat (tenant, who, role) select p, {lead}, 'lead' from {ids};
-        insert into claim (project, id, title, revision, is_goal)
-          select p, n, 't', 4, true from {ids}, generate_series(1, {claims}) n;
-        insert into wording (project, claim_id, revision, statement, author)
-          select p, n, r, 'wording ' || r, 'ann' from {ids}, generate_series(1, {claims}) n, generate_series(1, 4) r;
-        insert into proof (project, id, claim_id, revision, proposed_revision, use_count,
-            argument, proposer, author, decision, review_count)
-          select p, n, case when n % 2 = 0 then 2 else n % {MAX_CLAIMS} end, 4, 4, 4,
-            'clearly', 'ann', 'ann', 'accepted', 1
-          from {ids}, generate_series(1, {proofs}) n;
-        insert into premise (project, proof_id, claim_id, revision, proposed_revision)
-          select p, n, used, 4, 4 from {ids}, generate_series(1, {proofs}) n,
-            unnest(array[3 + n % 3, 10 + n % 2999, 3010 + n % 2999, 6010 + n % 2999]) used;
-        insert into review (project, proof_id, number, version, verdict, reviewer, comment)
-          select p, n, 1, 20, 'accepted', 'bo', '' from {ids}, generate_series(1, {proofs}) n;
-        """)
+    each_claim, each_proof = (f"{ids}, generate_series(1, {count}) n" for count in [claims, proofs])
+    uses = "unnest(array[3 + n % 3, 10 + n % 2999, 3010 + n % 2999, 6010 + n % 2999]) used"
+    run_sql(
+        "",
+        insert("project", ids, id="p"),
+        insert("st_seat", ids, tenant="p", who=lead, role="'lead'"),
+        insert("claim", each_claim, project="p", id="n", title="'t'", revision=4),
+        insert("wording", f"{each_claim}, generate_series(1, 4) r", project="p", claim_id="n", revision="r",
+               statement="'wording ' || r"),
+        insert("proof", each_proof, project="p", id="n", use_count=4, revision=4, proposed_revision=4,
+               claim_id=f"case when n % 2 = 0 then 2 else n % {MAX_CLAIMS} end"),
+        insert("premise", f"{each_proof}, {uses}", project="p", proof_id="n", claim_id="used", revision=4,
+               proposed_revision=4),
+        insert("review", each_proof, project="p", proof_id="n", version=20),
+    )
 
 
 def proofs_with(proves=None, uses=None):
@@ -63,15 +60,14 @@ AT = f"/projects/{ANNS[0]}"
 def add_anns_projects():
     add_projects(1, 1, "'ann'", MAX_CLAIMS, MAX_PROOFS)
     add_projects(2, MANY, "'ann'", 0, 0)
-    run_sql(ANNS[0], f"""
-        insert into st_seat (tenant, who, role) select :'p', 'm' || 10000 + n, 'researcher' from generate_series(2, {MANY}) n;
-        insert into wording (project, claim_id, revision, statement, author)
-          select :'p', 1, r, 'wording ' || r, 'ann' from generate_series(5, {MANY}) r;
-        update claim set revision = {MANY} where project = :'p' and id = 1;
-        insert into review (project, proof_id, number, version, verdict, reviewer, comment)
-          select :'p', 1, n, 19 + n, 'accepted', 'bo', '' from generate_series(2, {MANY}) n;
-        update proof set review_count = {MANY} where project = :'p' and id = 1;
-        """)
+    run_sql(
+        ANNS[0],
+        insert("st_seat", f"generate_series(2, {MANY}) n", who="'m' || 10000 + n", role="'researcher'"),
+        insert("wording", f"generate_series(5, {MANY}) r", claim_id=1, revision="r", statement="'wording ' || r"),
+        f"update claim set revision = {MANY} where project = :'p' and id = 1",
+        insert("review", f"generate_series(2, {MANY}) n", proof_id=1, number="n", version="19 + n"),
+        f"update proof set review_count = {MANY} where project = :'p' and id = 1",
+    )
 
 
 def cursor_after_late(ann):

@@ -1,15 +1,15 @@
 """Large projects in the shapes that are slowest to plan, and the check of their plans."""
 import random, time
-from support.rows import run_sql
+from support.rows import insert, insert_acceptances, insert_first_wordings, run_sql, values
 from support.server import call, start_project
 
 
 class Project:
-    """Claims are numbered from 1. Each shape adds its own proofs, and then `fill` adds the rest."""
+    """Claims are numbered from 1, and all are goals. A shape adds its own proofs, and `fill` adds the rest."""
 
     def __init__(self, claims, max_proofs, max_uses):
         self.claims, self.max_proofs, self.max_uses = claims, max_proofs, max_uses
-        self.proofs, self.assumed, self.goals = [], [], range(1, claims + 1)
+        self.proofs, self.assumed = [], []
 
     def add(self, proves, uses, decision="accepted"):
         self.proofs.append((proves, list(uses), decision))
@@ -28,28 +28,19 @@ class Project:
             uses -= count
 
     def save(self, project):
-        def rows(values):
-            return "".join("\t".join(map(str, row)) + "\n" for row in values) + "\\.\n"
-
-        numbered = list(enumerate(self.proofs, 1))
-        assumed, goals = set(self.assumed), set(self.goals)
-        run_sql(project, "".join([
-            "copy claim (project, id, title, revision, assumed_revision, is_goal) from stdin;\n",
-            rows((project, id, "t" * 200, 1, 1 if id in assumed else r"\N", id in goals)
-                 for id in range(1, self.claims + 1)),
-            """insert into wording (project, claim_id, revision, statement, author)
-              select project, id, 1, 'it holds', 'ann' from claim where project = :'p';
-            copy proof (project, id, claim_id, revision, proposed_revision, use_count, argument,
-              proposer, author, decision, review_count) from stdin;\n""",
-            rows((project, id, proves, 1, 1, len(uses), "clearly", "ann", "ann", decision,
-                  int(decision == "accepted"))
-                 for id, (proves, uses, decision) in numbered),
-            "copy premise (project, proof_id, claim_id, revision, proposed_revision) from stdin;\n",
-            rows((project, id, used, 1, 1) for id, (_, uses, _) in numbered for used in uses),
-            """insert into review (project, proof_id, number, version, verdict, reviewer, comment)
-              select project, id, 1, 1 + use_count, 'accepted', 'bo', '' from proof
-              where project = :'p' and decision = 'accepted';""",
-        ]))
+        assumed, numbered = set(self.assumed), list(enumerate(self.proofs, 1))
+        claims = [(id, id in assumed) for id in range(1, self.claims + 1)]
+        proofs = [(id, proves, len(uses), decision) for id, (proves, uses, decision) in numbered]
+        premises = [(id, used) for id, (_, uses, _) in numbered for used in uses]
+        run_sql(
+            project,
+            insert("claim", values("id, is_assumed", claims), id="id", assumed_revision="case when is_assumed then 1 end"),
+            insert_first_wordings(),
+            insert("proof", values("id, proves, uses, decision", proofs), id="id", claim_id="proves",
+                   use_count="uses", decision="decision", review_count="(decision = 'accepted')::int"),
+            insert("premise", values("id, used", premises), proof_id="id", claim_id="used"),
+            insert_acceptances(),
+        )
 
 
 # Each shape returns the `blocks` that it expects in `prove`, `review` and `assumes`, or None for a
