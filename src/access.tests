@@ -87,7 +87,7 @@ test "nobody outside a project can tell what's in it" {
     (team, other) = (new_team(), new_team("other"))
     _ = worlds.secretly(owner: team.lead, outsiders: [other.lead], () => {
       goal = team.add_goal("secret goal")
-      team.reword(goal)
+      team.reword(team.researcher, goal)
       team.assume(goal)
       _ = team.add_accepted(goal, [goal])
       team.get("/claims/{goal}")
@@ -106,7 +106,7 @@ test "nobody outside a project can tell what's in it" {
     expect team.hand_over(other.lead, their_proof, "other-lead").status() == 404
     expect other.hand_over(other.lead, their_proof, "team-lead").status() == 400
     expect other.hand_over(other.lead, their_proof, "other-lead").status() == 204
-    expect other.lead.delete("{team.path}/members/team-reviewer").status() == 404
-    expect other.lead.delete("{other.path}/members/other-reviewer").status() == 204
+    expect team.remove_member(other.lead, "team-reviewer").status() == 404
+    expect other.remove_member(other.lead, "other-reviewer").status() == 204
   })
 }

@@ -1,6 +1,6 @@
 import keys
 import server/scenarios { anonymous }
-import ./helpers { add_account, admin, with_server }
+import ./helpers { add_account, admin, expect_refusal, with_server }
 
 with scenarios
 with Keys, keys.KeyChecks = helpers.server_keys()
@@ -25,7 +25,6 @@ test "an account's name has one spelling" {
 
 test "the admin's own token is a setting, so no call can seem to replace it" {
   with_server(() => {
-    refusal = admin().post("/accounts/admin/token", "")
-    expect refusal.status() == 409 and refusal.text_at("code") == "admin_token"
+    expect_refusal(admin().post("/accounts/admin/token", ""), 409, "admin_token")
   })
 }

@@ -24,8 +24,8 @@ test "only a new statement makes a new revision, and the old ones are kept" {
     team = new_team()
     id = team.add_claim("a")
     expect team.retitle(team.lead, id, "b").status() == 204
-    expect team.reword_from(id, 1, "a holds").int_at("revision") == 1
-    expect team.reword_from(id, 1, "a often holds").int_at("revision") == 2
+    expect team.send_statement(team.researcher, id, 1, "a holds").int_at("revision") == 1
+    expect team.send_statement(team.researcher, id, 1, "a often holds").int_at("revision") == 2
 
     shown = team.get("/claims/{id}")
     expect shown.text_at("title") == "b" and shown.text_at("statement") == "a often holds"
@@ -56,8 +56,8 @@ test "of two rewordings at once, one is refused" {
   with_server(() => {
     team = new_team()
     id = team.add_claim("a")
-    expect tasks.map_index(2, i => team.reword_from(id, 1, "try {i}").status()).sorted()
-      == [200, 409]
+    replies = tasks.map_index(2, i => team.send_statement(team.researcher, id, 1, "try {i}"))
+    expect replies.map(reply => reply.status()).sorted() == [200, 409]
     expect team.revision(id) == 2
   })
 }
@@ -67,17 +67,17 @@ test "a statement can't be blank, too long, or text that Postgres can't hold" {
     team = new_team()
     id = team.add_claim("a")
     for statement in [" ", "∀".repeat(20_001), "a\0b"] {
-      expect team.reword_from(id, 1, statement).status() == 400
+      expect team.send_statement(team.researcher, id, 1, statement).status() == 400
     }
 
-    expect team.reword_from(id, 1, "∀".repeat(20_000)).status() == 200
+    expect team.send_statement(team.researcher, id, 1, "∀".repeat(20_000)).status() == 200
   })
 }
 
 test "the database refuses to edit a wording, or to go back to an old one" {
   with_server(() => {
     team = new_team()
-    team.reword(team.add_claim("a"))
+    team.reword(team.researcher, team.add_claim("a"))
     with db.Pool = db.new_pool(), db.Db = test_db.of_scene() {
       expect db.execute("update wording set statement = 'false'") fails _
       expect db.execute("update claim set revision = 1") fails _

@@ -3,7 +3,7 @@ import keys
 import sql
 import server/scenarios
 import server/test_db
-import ./helpers { Team, add_account, new_team, with_server }
+import ./helpers { Team, add_account, expect_refusal, new_team, with_server }
 import ./main
 
 with scenarios
@@ -59,7 +59,7 @@ fn team_with_accepted_proof() -> Team {
 test "only a review brings a suspended proof back, or changes the verdict on it" {
   with_server(() => {
     team = team_with_accepted_proof()
-    for id in [1, 2] { team.reword(id) }
+    for id in [1, 2] { team.reword(team.researcher, id) }
     expect_refused("proof_is_as_reviewed", ["update proof set revision = 2"])
     expect_refused("proof_is_as_reviewed", ["update premise set revision = 2"])
     expect_refused("proof_is_as_reviewed", ["update proof set decision = 'rejected'"])
@@ -86,7 +86,7 @@ test "a review is a reviewer's, and of the wordings as they are when it's saved"
   with_server(() => {
     team = team_with_accepted_proof()
     stale = team.version(1)
-    team.reword(each(1, 2))
+    team.reword(team.researcher, each(1, 2))
     fresh = team.version(1)
     expect_refused("review_is_of_present_wordings", [second_review(stale, "team-lead"), counted])
     expect_refused("review_is_of_present_wordings", [second_review(fresh, "team-lead")])
@@ -98,7 +98,7 @@ test "a review is a reviewer's, and of the wordings as they are when it's saved"
 test "no acceptance is for a wording that its reviewer wrote and its author didn't cite" {
   with_server(() => {
     team = team_with_accepted_proof()
-    team.reword_by(team.lead, each(1, 2))
+    team.reword(team.lead, each(1, 2))
     accepted = renewed + [second_review(team.version(1), "team-lead")]
     expect_refused("acceptance_has_a_second_person", accepted)
   })
@@ -131,7 +131,7 @@ test "a proof only goes to a member of its own project, and not once it's withdr
   with_server(() => {
     (team, _) = (team_with_accepted_proof(), new_team("other"))
     expect_refused("proof_is_handed_to_a_member", ["update proof set author = 'other-lead'"])
-    expect team.researcher.delete("{team.path}/proofs/1").status() == 204
+    expect team.withdraw(team.researcher, 1).status() == 204
     expect_refused("proof_is_handed_to_a_member", ["update proof set author = 'team-lead'"])
   })
 }
@@ -156,9 +156,7 @@ test "a withdrawal is final, even of a proof that was accepted" {
   with_server(() => {
     team = team_with_accepted_proof()
     _ = team.propose(1, [])
-    for id in [1, 2] {
-      expect team.researcher.delete("{team.path}/proofs/{id}").status() == 204
-    }
+    for id in [1, 2] { expect team.withdraw(team.researcher, id).status() == 204 }
 
     expect_refused("withdrawal_is_final", ["update proof set decision = 'accepted' where id = 1"])
     expect_refused("withdrawal_is_final", ["update proof set decision = 'proposed' where id = 2"])
@@ -203,7 +201,7 @@ test "a proof keeps its argument, its claims and its reviews" {
 test "a proof keeps the revisions that it was proposed for, which can't be future ones" {
   with_server(() => {
     team = team_with_accepted_proof()
-    for id in [1, 2] { team.reword(id) }
+    for id in [1, 2] { team.reword(team.researcher, id) }
     team.accept(1)
     expect_refused("proof_citation_is_final", ["update proof set proposed_revision = 2"])
     expect_refused("premise_citation_is_final", ["update premise set proposed_revision = 2"])
@@ -287,7 +285,7 @@ test "an older proof can be handed over, and its first author still can't accept
     expect team.hand_over(ann, 1, "bo").status() == 204
     expect team.author(1) == "bo" and team.is_established(1)
     expect team.get("/proofs/1").text_at("proposer") == "ann"
-    expect team.review_now(ann, 1, "accepted").text_at("code") == "own_proof"
+    expect_refusal(team.review_now(ann, 1, "accepted"), 403, "own_proof")
   })
 }
 

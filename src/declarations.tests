@@ -51,7 +51,7 @@ test "rewording a lemma reopens what needed it, but not a claim with another pro
     _ = (team.add_accepted(sturdy, [lemma]), team.add_accepted(sturdy, []))
     expect team.is_established(needy)
 
-    team.reword(lemma)
+    team.reword(team.researcher, lemma)
     expect not team.is_established(lemma) and not team.is_established(needy)
     expect team.is_established(sturdy)
 
@@ -66,7 +66,7 @@ test "an assumption only covers the wording that the lead read" {
     team = new_team()
     id = team.add_claim("a")
     team.assume(id)
-    team.reword(id)
+    team.reword(team.researcher, id)
     expect team.lead.put("{team.path}/assumptions/{id}", `{"revision":1}`).status() == 409
     expect not team.is_established(id)
     team.assume(id)

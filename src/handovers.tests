@@ -1,7 +1,7 @@
 // Handing a proof over to another member. The ticket's cases come first.
 import keys
 import server/scenarios { Reply, TestClient }
-import ./helpers { Team, add_account, expect_own_wording, new_team, with_server }
+import ./helpers { Team, add_account, expect_own_wording, expect_refusal, new_team, with_server }
 
 with scenarios
 with Keys, keys.KeyChecks = helpers.server_keys()
@@ -14,12 +14,6 @@ fn with_proof(scene: fn(Team, TestClient)) {
     _ = team.propose(team.add_goal("goal"), [team.add_claim("lemma")])
     scene(team, team.add_member("roz", "researcher"))
   })
-}
-
-fn Team.withdrawal_by(self, by: TestClient) -> Int { by.delete("{@path}/proofs/1").status() }
-
-fn expect_refusal(reply: Reply, status: Int, code: Str) {
-  expect reply.status() == status and reply.text_at("code") == code
 }
 
 test "a lead hands a proof over, and it's the same proof under another name" {
@@ -39,9 +33,9 @@ test "a lead hands a proof over, and it's the same proof under another name" {
 test "an author's rights go with the proof, which can't be handed over once it's withdrawn" {
   with_proof((team, roz) => {
     expect team.hand_over(team.researcher, 1, "roz").status() == 204
-    expect team.withdrawal_by(team.researcher) == 403
+    expect team.withdraw(team.researcher, 1).status() == 403
     expect team.hand_over(team.researcher, 1, "team-researcher").status() == 403
-    expect team.withdrawal_by(roz) == 204
+    expect team.withdraw(roz, 1).status() == 204
     expect_refusal(team.hand_over(team.lead, 1, "team-researcher"), 409, "withdrawn")
     expect team.author(1) == "roz"
   })
@@ -53,7 +47,7 @@ test "an accepted proof is handed over after its author has left, and can't go b
     team.assume(2)
     (tree, reviews) = (team.get("/claims/1/tree"), team.get("/proofs/1/reviews"))
     expect tree.status() == 200 and reviews.int_at("items.size") == 1
-    expect team.researcher.delete("{team.path}/members/team-researcher").status() == 204
+    expect team.leave(team.researcher).status() == 204
     expect_refusal(team.hand_over(team.lead, 1, "team-researcher"), 400, "not_a_member")
     expect team.hand_over(team.lead, 1, "roz").status() == 204
 
@@ -68,7 +62,7 @@ test "an accepted proof is handed over after its author has left, and can't go b
 test "a suspended proof stays suspended, and stays in the plan" {
   with_proof((team, _) => {
     team.accept(1)
-    team.reword(2)
+    team.reword(team.researcher, 2)
     expect team.hand_over(team.lead, 1, "roz").status() == 204
     expect team.proof_status(1) == "suspended" and team.version(1) == 4
     plan = team.get("/plan")
@@ -86,7 +80,8 @@ test "a rejected proof is handed over and back" {
     expect team.hand_over(roz, 1, "team-researcher").status() == 204
     expect team.proof_status(1) == "rejected" and team.version(1) == 3
     expect team.author(1) == "team-researcher"
-    expect team.withdrawal_by(roz) == 403 and team.withdrawal_by(team.researcher) == 204
+    expect team.withdraw(roz, 1).status() == 403
+    expect team.withdraw(team.researcher, 1).status() == 204
   })
 }
 
@@ -119,7 +114,7 @@ test "a proof only goes to a member, and handing it to its author changes nothin
 
 test "the first refusal that applies to a handover is its answer" {
   with_proof((team, roz) => {
-    expect team.withdrawal_by(team.researcher) == 204
+    expect team.withdraw(team.researcher, 1).status() == 204
     expect roz.put("{team.path}/proofs/2/author", `{"name":7}`).status() == 400
     expect team.hand_over(roz, 2, "nobody").status() == 404
     expect team.hand_over(roz, 1, "nobody").status() == 403
@@ -153,7 +148,7 @@ test "no handover changes a status, a tree, an unlock count or a plan" {
   with_proof((team, _) => {
     _ = (team.add_goal("tied goal"), team.add_claim("reworded"), team.propose(1, [2]))
     _ = (team.add_accepted(3, []), team.add_accepted(3, []), team.add_accepted(2, [4]))
-    team.reword(4)
+    team.reword(team.researcher, 4)
     last = team.propose(4, [])
     expect team.review_now(team.reviewer, last, "rejected").status() == 201
 
@@ -205,7 +200,7 @@ test "a proof stays accepted when it's handed to its reviewer, who can't then re
     expect team.hand_over(team.lead, 1, "team-reviewer").status() == 204
     expect team.author(1) == "team-reviewer" and team.is_established(1)
 
-    team.reword(1)
+    team.reword(team.researcher, 1)
     expect_refusal(team.review_now(team.reviewer, 1, "accepted"), 403, "own_proof")
     expect team.review_now(team.lead, 1, "accepted").status() == 201 and team.is_established(1)
   })
@@ -213,7 +208,7 @@ test "a proof stays accepted when it's handed to its reviewer, who can't then re
 
 test "a handover doesn't let a wording's writer accept the proof" {
   with_proof((team, _) => {
-    team.reword_by(team.lead, 2)
+    team.reword(team.lead, 2)
     expect team.hand_over(team.lead, 1, "roz").status() == 204
     expect_own_wording(team.review_now(team.lead, 1, "accepted"), 2)
   })
@@ -239,9 +234,9 @@ test "a proof shows its proposer once it's handed to its reviewer, and after the
     team.expect_names(author: "team-reviewer", proposer: "team-researcher")
     expect team.proof_status(1) == "accepted" and team.version(1) == 2
 
-    expect team.researcher.delete("{team.path}/members/team-researcher").status() == 204
+    expect team.leave(team.researcher).status() == 204
     expect team.hand_over(team.lead, 1, "roz").status() == 204
-    expect team.withdrawal_by(team.lead) == 204
+    expect team.withdraw(team.lead, 1).status() == 204
     team.expect_names(author: "roz", proposer: "team-researcher")
     expect roz.get("{team.path}/proofs/1").text_at("status") == "withdrawn"
   })

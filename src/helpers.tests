@@ -1,5 +1,6 @@
 // What the scenes share. A scene runs the real server beside an empty database, on a simulated
-// network and clock.
+// network and clock. A helper that returns a Reply only sends its request, and leaves the test to
+// judge it. Any other fails the scene unless its request succeeds.
 import json
 import keys { FakeKeys }
 import server/db { Schema }
@@ -26,6 +27,15 @@ pub fn admin() -> TestClient { with_token("admin", admin_token) }
 
 pub fn add_account(name: Str) -> TestClient {
   with_token(name, admin().post("/accounts/{name}/token", "").text_at("token"))
+}
+
+pub fn expect_refusal(reply: Reply, status: Int, code: Str) {
+  expect reply.status() == status and reply.text_at("code") == code
+}
+
+pub fn expect_own_wording(reply: Reply, claim_id: Int) {
+  expect_refusal(reply, 403, "own_wording")
+  expect reply.text_at("error").contains("claim {claim_id} ")
 }
 
 // A project with a member in each role. Their names begin with the project's title.
@@ -58,6 +68,12 @@ pub fn Team.add_member(self, name: Str, role: Str) -> TestClient {
   added
 }
 
+pub fn Team.remove_member(self, by: TestClient, name: Str) -> Reply {
+  by.delete("{@path}/members/{name}")
+}
+
+pub fn Team.leave(self, member: TestClient) -> Reply { @remove_member(member, member.name) }
+
 pub fn Team.get(self, path: Str) -> Reply { @researcher.get("{@path}{path}") }
 
 pub fn Team.add_claim(self, title: Str) -> Int {
@@ -71,21 +87,16 @@ pub fn Team.retitle(self, by: TestClient, id: Int, title: Str) -> Reply {
 
 pub fn Team.revision(self, id: Int) -> Int { @get("/claims/{id}").int_at("revision") }
 
-pub fn Team.put_statement(self, by: TestClient, id: Int, revision: Int, statement: Str) -> Reply {
+pub fn Team.send_statement(self, by: TestClient, id: Int, revision: Int, statement: Str) -> Reply {
   body = json.object().put("revision", revision).put("statement", statement).finish()
   by.put("{@path}/claims/{id}/statement", body)
 }
 
-pub fn Team.reword_from(self, id: Int, revision: Int, statement: Str) -> Reply {
-  @put_statement(@researcher, id, revision, statement)
-}
-
-pub fn Team.reword_by(self, by: TestClient, id: Int) {
+// Gives the claim a new wording, for a test that doesn't care which.
+pub fn Team.reword(self, by: TestClient, id: Int) {
   revision = @revision(id)
-  expect @put_statement(by, id, revision, "what follows wording {revision}").status() == 200
+  expect @send_statement(by, id, revision, "what follows wording {revision}").status() == 200
 }
-
-pub fn Team.reword(self, id: Int) { @reword_by(@researcher, id) }
 
 fn Team.cite(self, id: Int) -> Citation { Citation { id, revision: @revision(id) } }
 
@@ -107,6 +118,8 @@ pub fn Team.version(self, id: Int) -> Int { @get("/proofs/{id}").int_at("version
 
 pub fn Team.author(self, id: Int) -> Text { @get("/proofs/{id}").text_at("author") }
 
+pub fn Team.withdraw(self, by: TestClient, id: Int) -> Reply { by.delete("{@path}/proofs/{id}") }
+
 pub fn Team.hand_over(self, by: TestClient, id: Int, name: Str) -> Reply {
   by.put("{@path}/proofs/{id}/author", json.object().put("name", name).finish())
 }
@@ -124,11 +137,6 @@ pub fn Team.accept(self, id: Int) {
   expect @review_now(@reviewer, id, "accepted").status() == 201
 }
 
-pub fn expect_own_wording(reply: Reply, claim_id: Int) {
-  expect reply.status() == 403 and reply.text_at("code") == "own_wording"
-  expect reply.text_at("error").contains("claim {claim_id} ")
-}
-
 pub fn Team.add_accepted(self, proves: Int, uses: [Int]) -> Int {
   id = @propose(proves, uses)
   @accept(id)
@@ -140,9 +148,11 @@ pub fn Team.assume(self, id: Int) {
   expect @lead.put("{@path}/assumptions/{id}", body).status() == 204
 }
 
+pub fn Team.make_goal(self, id: Int) { expect @lead.put("{@path}/goals/{id}", "").status() == 204 }
+
 pub fn Team.add_goal(self, title: Str) -> Int {
   id = @add_claim(title)
-  expect @lead.put("{@path}/goals/{id}", "").status() == 204
+  @make_goal(id)
   id
 }
 

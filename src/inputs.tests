@@ -1,6 +1,6 @@
 import keys
 import server/scenarios { Reply, anonymous }
-import ./helpers { Team, add_account, new_team, with_server }
+import ./helpers { Team, add_account, expect_refusal, new_team, with_server }
 
 with scenarios
 with Keys, keys.KeyChecks = helpers.server_keys()
@@ -16,7 +16,7 @@ fn with_project(scene: fn(Team)) {
 }
 
 fn expect_unknown(reply: Reply, name: Str) {
-  expect reply.status() == 400 and reply.text_at("code") == "unknown_parameter"
+  expect_refusal(reply, 400, "unknown_parameter")
   expect reply.text_at("error").starts_with("{name}: ")
 }
 
@@ -113,7 +113,7 @@ test "an unknown parameter is refused however it's written, and whatever is besi
       expect_unknown(team.researcher.get("{path}?{query}"), name)
     }
 
-    expect team.researcher.get("{path}?=1").text_at("code") == "unknown_parameter"
+    expect_refusal(team.researcher.get("{path}?=1"), 400, "unknown_parameter")
     expect team.researcher.get("{path}?&").status() == 200
   }))
 }

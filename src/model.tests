@@ -140,13 +140,13 @@ fn Model.apply(edit self, action: Action) {
     :withdraw(by, pick) => if @proofs.size > 0 {
       at = pick % @proofs.size
       may = by == @proofs[at].author or by is :lead
-      expect @client(by).delete("{path}/proofs/{at + 1}").status() == if may { 204 } else { 403 }
+      expect @team.withdraw(@client(by), at + 1).status() == if may { 204 } else { 403 }
       if may { @proofs[at].status = "withdrawn" }
     }
     :hand_over(by, pick, to) => if @proofs.size > 0 { @hand_over(by, pick % @proofs.size, to) }
     :reword(by, pick) => {
       id = @claim_id(pick)
-      @team.reword_by(@client(by), id)
+      @team.reword(@client(by), id)
       _ = @assumed.swap_remove(id)
       for edit each in @proofs {
         if each.proves != id and not each.uses.has(id) { continue }
@@ -159,7 +159,7 @@ fn Model.apply(edit self, action: Action) {
       id = @claim_id(pick)
       shown = @team.get("/claims/{id}")
       (revision, statement) = (shown.int_at("revision"), shown.text_at("statement"))
-      expect @team.put_statement(@client(by), id, revision, statement).int_at("revision")
+      expect @team.send_statement(@client(by), id, revision, statement).int_at("revision")
         == revision
     }
     :retitle(by, pick) => {
@@ -177,7 +177,7 @@ fn Model.apply(edit self, action: Action) {
       _ = @assumed.swap_remove(@claim_id(pick))
     }
     :add_goal(pick) => {
-      expect @team.lead.put("{path}/goals/{@claim_id(pick)}", "").status() == 204
+      @team.make_goal(@claim_id(pick))
       @goals.add(@claim_id(pick))
     }
     :remove_goal(pick) => {
@@ -186,8 +186,7 @@ fn Model.apply(edit self, action: Action) {
     }
     :leave_and_return(by) => {
       leaver = @client(by)
-      expect leaver.delete("{path}/members/{leaver.name}").status()
-        == if by is :lead { 409 } else { 204 }
+      expect @team.leave(leaver).status() == if by is :lead { 409 } else { 204 }
       expect leaver.get("{path}/claims").status() == if by is :lead { 200 } else { 404 }
       expect @team.set_role(@team.lead, leaver.name, by.name).status() == 204
     }

@@ -13,10 +13,6 @@ fn team_with_claims(count: Int) -> Team {
   team
 }
 
-fn Team.make_goal(self, id: Int) { expect @lead.put("{@path}/goals/{id}", "").status() == 204 }
-
-fn Team.withdraw(self, id: Int) { expect @lead.delete("{@path}/proofs/{id}").status() == 204 }
-
 // Writes a plan as the ticket does, as in "prove 2 (1); review 1 (1)".
 fn Team.plan(self, path: Str = "/claims/1/plan") -> Text {
   reply = @get(path)
@@ -71,7 +67,7 @@ test "a suspended proof is one to review, and a rejected one plays no part" {
   with_server(() => {
     team = team_with_claims(3)
     _ = (team.add_accepted(1, [2]), team.add_accepted(2, [3]), team.add_accepted(3, []))
-    team.reword(2)
+    team.reword(team.researcher, 2)
     expect team.plan() == "review 1 (1), 2 (1)"
     for id in [1, 2] {
       expect team.get("/claims/1/plan").json_at("review.{id - 1}")
@@ -94,7 +90,7 @@ test "reviews come before a new proof, and a withdrawn proof plays no part" {
       == `{"proof":2,"proves":1,"title":"c1","status":"proposed","blocks":0}`
     expect team.get("/claims/1/plan").text_at("review.1.status") == "proposed"
 
-    team.withdraw(3)
+    expect team.withdraw(team.lead, 3).status() == 204
     expect team.plan() is "prove 2 (0)" | "prove 3 (0); review 2 (0)"
   })
 }
@@ -119,7 +115,7 @@ test "a plan has no spare assumption, and none that's been reworded" {
     expect team.get("/claims/1/plan").body
       == `{"prove":[],"review":[],"assumes":[{"id":3,"title":"c3","blocks":1}]}`
 
-    team.reword(3)
+    team.reword(team.researcher, 3)
     expect team.plan() is "prove 3 (1); review 2 (0)" | "prove 3 (1); review 1 (0); assumes 2 (0)"
   })
 }
@@ -131,7 +127,7 @@ test "a plan leaves out an assumption that's been proved from another" {
     _ = (team.add_accepted(1, [2, 4]), team.add_accepted(2, [3]))
     expect team.plan() == "prove 4 (1); assumes 3 (0)"
 
-    team.withdraw(2)
+    expect team.withdraw(team.lead, 2).status() == 204
     expect team.plan() == "prove 4 (1); assumes 2 (1)"
   })
 }

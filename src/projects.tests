@@ -1,7 +1,7 @@
 import keys
 import tasks
 import server/scenarios
-import ./helpers { add_account, admin, expect_own_wording, new_team, with_server }
+import ./helpers { add_account, admin, expect_own_wording, expect_refusal, new_team, with_server }
 
 with scenarios
 with Keys, keys.KeyChecks = helpers.server_keys()
@@ -15,7 +15,7 @@ test "a project is seen by its members, until they're removed" {
     expect outsider.get("/projects").int_at("items.size") == 0
     expect outsider.get("{team.path}/members").status() == 404
 
-    expect team.lead.delete("{team.path}/members/team-researcher").status() == 204
+    expect team.remove_member(team.lead, "team-researcher").status() == 204
     expect team.researcher.get("{team.path}/members").status() == 404
   })
 }
@@ -24,7 +24,7 @@ test "only a lead chooses members, from among the accounts" {
   with_server(() => {
     team = new_team()
     expect team.set_role(team.reviewer, "team-reviewer", "lead").status() == 403
-    expect team.reviewer.delete("{team.path}/members/team-researcher").status() == 403
+    expect team.remove_member(team.reviewer, "team-researcher").status() == 403
     expect team.set_role(team.lead, "nobody", "reviewer").status() == 404
   })
 }
@@ -32,7 +32,7 @@ test "only a lead chooses members, from among the accounts" {
 test "a project keeps a lead, even if two step down at once" {
   with_server(() => {
     team = new_team()
-    expect team.lead.delete("{team.path}/members/team-lead").status() == 409
+    expect team.leave(team.lead).status() == 409
     expect team.set_role(team.lead, "team-reviewer", "lead").status() == 204
 
     leads = [(team.lead, "team-lead"), (team.reviewer, "team-reviewer")]
@@ -47,11 +47,11 @@ test "what a member proposed or accepted outlasts them" {
     claim_id = team.add_claim("a")
     proof_id = team.add_accepted(claim_id, [])
     for name in ["team-researcher", "team-reviewer"] {
-      expect team.lead.delete("{team.path}/members/{name}").status() == 204
+      expect team.remove_member(team.lead, name).status() == 204
     }
 
     expect team.lead.get("{team.path}/claims/{claim_id}").text_at("status") == "established"
-    expect team.lead.delete("{team.path}/proofs/{proof_id}").status() == 204
+    expect team.withdraw(team.lead, proof_id).status() == 204
   })
 }
 
@@ -60,10 +60,10 @@ test "a member may leave, and what they did still counts" {
     team = new_team()
     claim_id = team.add_claim("a")
     _ = team.add_accepted(claim_id, [])
-    expect team.researcher.delete("{team.path}/members/team-reviewer").status() == 403
+    expect team.remove_member(team.researcher, "team-reviewer").status() == 403
     for leaver in [team.reviewer, team.researcher] {
-      expect leaver.delete("{team.path}/members/{leaver.name}").status() == 204
-      expect leaver.delete("{team.path}/members/{leaver.name}").status() == 404
+      expect team.leave(leaver).status() == 204
+      expect team.leave(leaver).status() == 404
       expect leaver.get("{team.path}/claims").status() == 404
       expect leaver.get("/projects").int_at("items.size") == 0
       expect team.lead.get("{team.path}/claims/{claim_id}").text_at("status") == "established"
@@ -75,9 +75,8 @@ test "a retry of leaving, under its key, is told that it's been done" {
   with_server(() => {
     team = new_team()
     leaver = team.researcher.with_header("idempotency-key", "k")
-    expect leaver.delete("{team.path}/members/team-researcher").status() == 204
-    again = leaver.delete("{team.path}/members/team-researcher")
-    expect again.status() == 409 and again.text_at("code") == "already_done"
+    expect team.leave(leaver).status() == 204
+    expect_refusal(team.leave(leaver), 409, "already_done")
   })
 }
 
@@ -85,13 +84,13 @@ test "the last lead can't leave, nobody sets their own role, and an outsider has
   with_server(() => {
     team = new_team()
     before = team.get("/members").body
-    expect team.lead.delete("{team.path}/members/team-lead").status() == 409
+    expect team.leave(team.lead).status() == 409
     for role in ["lead", "researcher"] {
       expect team.set_role(team.researcher, "team-researcher", role).status() == 403
     }
 
-    expect add_account("out").delete("{team.path}/members/out").status() == 404
-    expect team.researcher.delete("{team.path}/members/out").status() == 403
+    expect team.leave(add_account("out")).status() == 404
+    expect team.remove_member(team.researcher, "out").status() == 403
     expect team.get("/members").body == before
   })
 }
@@ -100,8 +99,7 @@ test "of two leads who leave at once, one stays" {
   with_server(() => {
     team = new_team()
     leads = [team.lead, team.add_member("second", "lead")]
-    statuses =
-      tasks.map_index(2, i => leads[i].delete("{team.path}/members/{leads[i].name}").status())
+    statuses = tasks.map_index(2, i => team.leave(leads[i]).status())
     expect statuses.sorted() == [204, 409]
   })
 }
@@ -111,8 +109,8 @@ test "leaving is for one project, and coming back doesn't lift the bar on a word
     (team, other) = (new_team(), new_team("other"))
     expect other.set_role(other.lead, "team-reviewer", "researcher").status() == 204
     id = team.propose(team.add_claim("a"), [])
-    team.reword_by(team.reviewer, 1)
-    expect team.reviewer.delete("{team.path}/members/team-reviewer").status() == 204
+    team.reword(team.reviewer, 1)
+    expect team.leave(team.reviewer).status() == 204
     expect team.reviewer.get("{other.path}/claims").status() == 200
 
     expect team.set_role(team.lead, "team-reviewer", "lead").status() == 204

@@ -1,6 +1,6 @@
 import keys
 import server/scenarios
-import ./helpers { new_team, with_server }
+import ./helpers { expect_refusal, new_team, with_server }
 
 with scenarios
 with Keys, keys.KeyChecks = helpers.server_keys()
@@ -30,11 +30,11 @@ test "a proof has to name claims that exist, once each, as they're now worded" {
       (body.replace(`"id":2`, `"id":3`), "unknown_claim"),
       (body.replace(`"id":1`, `"id":-9223372036854775808`), "unknown_claim"),
     ] {
-      expect team.researcher.post("{team.path}/proofs", sent).text_at("code") == code
+      expect_refusal(team.researcher.post("{team.path}/proofs", sent), 400, code)
     }
 
-    team.reword(b)
-    expect team.researcher.post("{team.path}/proofs", body).text_at("code") == "reworded"
+    team.reword(team.researcher, b)
+    expect_refusal(team.researcher.post("{team.path}/proofs", body), 409, "reworded")
     expect team.get("/proofs").int_at("items.size") == 0
   })
 }
@@ -44,7 +44,7 @@ test "rewording a claim suspends the proofs that name it, and no others" {
     team = new_team()
     (a, b, c) = (team.add_claim("a"), team.add_claim("b"), team.add_claim("c"))
     (using_b, of_b, other) = (team.propose(a, [b, c]), team.propose(b, []), team.propose(a, [c]))
-    team.reword(b)
+    team.reword(team.researcher, b)
     expect team.proof_status(using_b) == "suspended" and team.proof_status(of_b) == "suspended"
     expect team.proof_status(other) == "proposed"
     expect team.get("/proofs/{using_b}").json_at("uses.0")
@@ -58,8 +58,8 @@ test "only its author or a lead withdraws a proof" {
     a = team.add_claim("a")
     for by in [team.researcher, team.lead] {
       id = team.propose(a, [])
-      expect team.reviewer.delete("{team.path}/proofs/{id}").status() == 403
-      expect by.delete("{team.path}/proofs/{id}").status() == 204
+      expect team.withdraw(team.reviewer, id).status() == 403
+      expect team.withdraw(by, id).status() == 204
       expect team.proof_status(id) == "withdrawn"
     }
   })

@@ -48,12 +48,13 @@ test "a verdict never lands on a wording that came in meanwhile" {
   is_of_conclusion = each(true, false)
   expect_endings((201, 200), (409, 200), (team, head_start) => {
     (a, b) = (team.add_claim("a"), team.add_claim("b"))
+    reworded = if is_of_conclusion { a } else { b }
     id = team.propose(a, [b])
     version = team.version(id)
     statuses = race(
       head_start,
       () => team.review(team.reviewer, id, "accepted", version),
-      () => team.reword_from(if is_of_conclusion { a } else { b }, 1, "something else"),
+      () => team.send_statement(team.researcher, reworded, 1, "something else"),
     )
 
     expect team.proof_status(id) == "suspended"
@@ -71,7 +72,7 @@ test "a reviewer can't slip an acceptance in with their own rewording" {
     statuses = race(
       head_start,
       () => team.review(team.reviewer, id, "accepted", version),
-      () => team.put_statement(team.reviewer, a, 1, "0 = 1"),
+      () => team.send_statement(team.reviewer, a, 1, "0 = 1"),
     )
 
     expect team.proof_status(id) == "suspended"
@@ -87,7 +88,7 @@ test "an acceptance never undoes a withdrawal" {
     statuses = race(
       head_start,
       () => team.review(team.reviewer, id, "accepted", version),
-      () => team.researcher.delete("{team.path}/proofs/{id}"),
+      () => team.withdraw(team.researcher, id),
     )
 
     expect team.proof_status(id) == "withdrawn"
@@ -137,7 +138,7 @@ test "a reviewer who's leaving either accepts in time, or is refused" {
     statuses = race(
       head_start,
       () => team.review(team.reviewer, id, "accepted", version),
-      () => team.reviewer.delete("{team.path}/members/team-reviewer"),
+      () => team.leave(team.reviewer),
     )
 
     expect team.proof_status(id) == if statuses.0 == 201 { "accepted" } else { "proposed" }
@@ -153,7 +154,7 @@ test "a proof is handed to someone who's leaving either in time, or not at all" 
     statuses = race(
       head_start,
       () => team.hand_over(team.researcher, id, "team-reviewer"),
-      () => team.reviewer.delete("{team.path}/members/team-reviewer"),
+      () => team.leave(team.reviewer),
     )
 
     expect team.author(id) == if statuses.0 == 204 { "team-reviewer" } else { "team-researcher" }
@@ -183,7 +184,7 @@ test "a proof is either handed over or withdrawn by its former author, and not b
     statuses = race(
       head_start,
       () => team.hand_over(team.lead, id, "team-reviewer"),
-      () => team.researcher.delete("{team.path}/proofs/{id}"),
+      () => team.withdraw(team.researcher, id),
     )
 
     expect team.author(id) == if statuses.0 == 204 { "team-reviewer" } else { "team-researcher" }
@@ -215,7 +216,7 @@ test "an assumption never lands on a wording that came in meanwhile" {
     statuses = race(
       head_start,
       () => team.lead.put("{team.path}/assumptions/{id}", `{"revision":1}`),
-      () => team.reword_from(id, 1, "something else"),
+      () => team.send_statement(team.researcher, id, 1, "something else"),
     )
 
     expect not team.is_established(id)
@@ -234,7 +235,7 @@ test "a plan is of one moment, though a suspended proof is rejected while it's r
     var saw_rejection = Set<Bool>()
     for ms in -max_head_start..=max_head_start {
       id = team.add_accepted(goal, [lemma])
-      team.reword(lemma)
+      team.reword(team.researcher, lemma)
       (before, version) = (team.get(path).body, team.version(id))
       replies = race_for_replies(
         1ms * ms,

@@ -1,7 +1,7 @@
 import json
 import keys
 import server/scenarios
-import ./helpers { new_team, with_server }
+import ./helpers { expect_refusal, new_team, with_server }
 
 with scenarios
 with Keys, keys.KeyChecks = helpers.server_keys()
@@ -10,7 +10,7 @@ test "a tree goes down to assumptions, and takes another proof when one is suspe
   with_server(() => {
     team = new_team()
     (top, a, b) = (team.add_claim("top"), team.add_claim("a"), team.add_claim("b"))
-    expect team.get("/claims/{top}/tree").text_at("code") == "open"
+    expect_refusal(team.get("/claims/{top}/tree"), 409, "open")
     for id in [0, 4] { expect team.get("/claims/{id}/tree").status() == 404 }
 
     _ = team.add_accepted(top, [top])
@@ -22,7 +22,7 @@ test "a tree goes down to assumptions, and takes another proof when one is suspe
     expect tree.int_at("steps.1.proof") == by_a
 
     team.assume(b)
-    team.reword(a)
+    team.reword(team.researcher, a)
     other = team.get("/claims/{top}/tree")
     expect other.json_at("assumes") == json.encode([b]) and other.int_at("steps.1.proof") == by_b
 

@@ -4,7 +4,7 @@ import tasks
 import server/db
 import server/scenarios
 import server/test_db
-import ./helpers { Team, expect_own_wording, new_team, with_server }
+import ./helpers { Team, expect_own_wording, expect_refusal, new_team, with_server }
 
 with scenarios
 with Keys, keys.KeyChecks = helpers.server_keys()
@@ -15,7 +15,7 @@ test "a reviewer or a lead accepts a proof, but never their own" {
     a = team.add_claim("a")
     id = team.lead.post("{team.path}/proofs", team.proof_body(a, [])).int_at("id")
     expect team.review(team.researcher, id, "accepted", team.version(id)).status() == 403
-    expect team.review(team.lead, id, "accepted", team.version(id)).text_at("code") == "own_proof"
+    expect_refusal(team.review(team.lead, id, "accepted", team.version(id)), 403, "own_proof")
     expect team.proof_status(id) == "proposed"
     team.accept(id)
     expect team.proof_status(id) == "accepted"
@@ -44,7 +44,7 @@ test "the latest review decides, and has to have seen the one before" {
     id = team.propose(team.add_claim("a"), [])
     version = team.version(id)
     team.accept(id)
-    expect team.review(team.lead, id, "rejected", version).text_at("code") == "changed"
+    expect_refusal(team.review(team.lead, id, "rejected", version), 409, "changed")
     expect team.review(team.lead, id, "rejected", team.version(id)).status() == 201
     expect team.proof_status(id) == "rejected"
 
@@ -52,8 +52,8 @@ test "the latest review decides, and has to have seen the one before" {
     expect history.text_at("items.0.reviewer") == "team-reviewer"
     expect history.text_at("items.1.verdict") == "rejected"
 
-    expect team.researcher.delete("{team.path}/proofs/{id}").status() == 204
-    expect team.review(team.lead, id, "accepted", team.version(id)).text_at("code") == "withdrawn"
+    expect team.withdraw(team.researcher, id).status() == 204
+    expect_refusal(team.review(team.lead, id, "accepted", team.version(id)), 409, "withdrawn")
   })
 }
 
@@ -64,8 +64,8 @@ test "a suspended proof comes back by a new review, and not by the old wording" 
     id = team.propose(a, [b])
     team.accept(id)
     for (reworded, statement) in [(a, "a holds"), (b, "b holds")] {
-      team.reword(reworded)
-      expect team.reword_from(reworded, 2, statement).status() == 200
+      team.reword(team.researcher, reworded)
+      expect team.send_statement(team.researcher, reworded, 2, statement).status() == 200
       expect team.proof_status(id) == "suspended"
       team.accept(id)
       expect team.proof_status(id) == "accepted"
@@ -81,7 +81,10 @@ test "an acceptance that races a rewording never counts for the new wording" {
     id = team.propose(a, [b])
     version = team.version(id)
     statuses = simulate(only: [], () => tasks.map_index(2, i => {
-      if i == 0 { return team.reword_from(b, 1, "something else").status() }
+      if i == 0 {
+        return team.send_statement(team.researcher, b, 1, "something else").status()
+      }
+
       team.review(team.reviewer, id, "accepted", version).status()
     }))
 
@@ -97,7 +100,7 @@ fn team_after_rewording() -> Team {
   team = new_team()
   body = `{"title":"Easy","statement":"1 = 1"}`
   _ = team.add_accepted(team.researcher.post("{team.path}/claims", body).int_at("id"), [])
-  expect team.put_statement(team.reviewer, 1, 1, "0 = 1").status() == 200
+  expect team.send_statement(team.reviewer, 1, 1, "0 = 1").status() == 200
   team
 }
 
@@ -130,7 +133,7 @@ test "a lead who rewords a premise can't give a proof its first acceptance" {
   with_server(() => {
     team = new_team()
     id = team.propose(team.add_claim("a"), [team.add_claim("b")])
-    team.reword_by(team.lead, 2)
+    team.reword(team.lead, 2)
     expect_own_wording(team.review_now(team.lead, id, "accepted"), 2)
     team.accept(id)
     expect_own_wording(team.review_now(team.lead, id, "accepted"), 2)
@@ -149,10 +152,10 @@ test "a wording that a proof was proposed for doesn't bar its writer" {
 test "only the present wording bars its writer, and sending it again isn't writing it" {
   with_server(() => {
     team = team_after_rewording()
-    expect team.reword_from(1, 2, "2 = 2").status() == 200
+    expect team.send_statement(team.researcher, 1, 2, "2 = 2").status() == 200
     team.accept(1)
     expect team.is_established(1)
-    expect team.put_statement(team.reviewer, 1, 3, "2 = 2").int_at("revision") == 3
+    expect team.send_statement(team.reviewer, 1, 3, "2 = 2").int_at("revision") == 3
     team.accept(1)
   })
 }
@@ -160,9 +163,9 @@ test "only the present wording bars its writer, and sending it again isn't writi
 test "the bar isn't lifted by another's resending the wording, or by changing it back" {
   with_server(() => {
     team = team_after_rewording()
-    expect team.reword_from(1, 2, "0 = 1").int_at("revision") == 2
+    expect team.send_statement(team.researcher, 1, 2, "0 = 1").int_at("revision") == 2
     expect_own_wording(team.review_now(team.reviewer, 1, "accepted"), 1)
-    expect team.put_statement(team.reviewer, 1, 2, "1 = 1").int_at("revision") == 3
+    expect team.send_statement(team.reviewer, 1, 2, "1 = 1").int_at("revision") == 3
     expect_own_wording(team.review_now(team.reviewer, 1, "accepted"), 1)
   })
 }
@@ -172,9 +175,9 @@ test "the refusal names the lowest claim that bars the reviewer" {
     team = new_team()
     for title in ["a", "b", "c", "d"] { _ = team.add_claim(title) }
     id = team.propose(3, [4, 2, 1])
-    team.reword(1)
+    team.reword(team.researcher, 1)
     for reworded in [4, 3, 2] {
-      team.reword_by(team.reviewer, reworded)
+      team.reword(team.reviewer, reworded)
       expect_own_wording(team.review_now(team.reviewer, id, "accepted"), reworded)
     }
   })
@@ -184,7 +187,7 @@ test "every other refusal comes before the one for a wording" {
   with_server(() => {
     team = team_after_rewording()
     version = team.version(1)
-    expect team.review(team.reviewer, 1, "accepted", version - 1).text_at("code") == "changed"
+    expect_refusal(team.review(team.reviewer, 1, "accepted", version - 1), 409, "changed")
     for comment in ["a".repeat(20_001), "a\0b"] {
       body =
         json.object().put("verdict", "accepted").put("version", version).put("comment", comment)
@@ -192,14 +195,14 @@ test "every other refusal comes before the one for a wording" {
     }
 
     own = team.reviewer.post("{team.path}/proofs", team.proof_body(1, [])).int_at("id")
-    team.reword_by(team.reviewer, 1)
-    expect team.review_now(team.reviewer, own, "accepted").text_at("code") == "own_proof"
+    team.reword(team.reviewer, 1)
+    expect_refusal(team.review_now(team.reviewer, own, "accepted"), 403, "own_proof")
 
-    expect team.researcher.delete("{team.path}/proofs/1").status() == 204
-    expect team.review_now(team.reviewer, 1, "accepted").text_at("code") == "withdrawn"
+    expect team.withdraw(team.researcher, 1).status() == 204
+    expect_refusal(team.review_now(team.reviewer, 1, "accepted"), 409, "withdrawn")
 
     id = team.propose(1, [])
-    team.reword_by(team.reviewer, 1)
+    team.reword(team.reviewer, 1)
     expect team.set_role(team.lead, "team-reviewer", "researcher").status() == 204
     expect team.review_now(team.reviewer, id, "accepted").contains("takes the role of reviewer")
   })
