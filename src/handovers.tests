@@ -1,4 +1,4 @@
-// Handing a proof over to another member. The ticket's cases come first.
+// Handing a proof over to another member.
 import keys
 import server/scenarios { Reply, TestClient }
 import ./helpers { Team, add_account, expect_own_wording, expect_refusal, new_team, with_server }

@@ -58,6 +58,13 @@ pub fn new_team(title: Str = "team") -> Team {
   team
 }
 
+// Their titles are "c1", "c2" and so on.
+pub fn team_with_claims(count: Int) -> Team {
+  team = new_team()
+  for id in 1..=count { expect team.add_claim("c{id}") == id }
+  team
+}
+
 pub fn Team.set_role(self, by: TestClient, name: Str, role: Str) -> Reply {
   by.put("{@path}/members/{name}", json.object().put("role", role).finish())
 }
@@ -158,4 +165,22 @@ pub fn Team.add_goal(self, title: Str) -> Int {
 
 pub fn Team.is_established(self, id: Int) -> Bool {
   @get("/claims/{id}").text_at("status") == "established"
+}
+
+// Writes a plan with each entry's `blocks` in parentheses, as in "prove 2 (1); review 1 (1)".
+pub fn Team.plan(self, path: Str = "/claims/1/plan") -> Text {
+  reply = @get(path)
+  var lists = List<Text>()
+  for (list, key) in [("prove", "id"), ("review", "proof"), ("assumes", "id")] {
+    var entries = List<Text>()
+    for at in 0..reply.int_at("{list}.size") {
+      entry = "{reply.int_at("{list}.{at}.{key}")} ({reply.int_at("{list}.{at}.blocks")})"
+      is_circular = list == "prove" and reply.json_at("prove.{at}.circular") != "false"
+      entries.push(if is_circular { "{entry} circular" } else { entry })
+    }
+
+    if not entries.is_empty() { lists.push("{list} {entries.join(", ")}") }
+  }
+
+  lists.join("; ")
 }

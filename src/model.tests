@@ -362,7 +362,7 @@ fn Model.check_ranking(edit self) {
   }
 }
 
-// Checks that the plan at this path is one that the ticket allows, and returns it. A sketch numbers
+// Checks that the plan at this path is one that README.md allows, and returns it. A sketch numbers
 // its claims and its waiting proofs from 0.
 fn Model.check_plan(self, path: Str, targets: [Int]) -> Plan {
   waiting = @waiting()

@@ -31,7 +31,7 @@ test "a plan has one of two assumptions that prove each other, and none once the
   expect checked_plan(Sketch { ..project, accepted: accepted + [rule(1, [])] }, [0]).assumes == []
 }
 
-test "every plan meets the ticket's rules, by the slow model" {
+test "every plan is one that the slow model allows" {
   set_time_limit(120s)
   var rng = random.new(3)
   for _ in 0..4000 {

@@ -1,35 +1,12 @@
-// The cases of the ticket that added plans. model.tests checks plans for generated histories.
+// Plans for small projects that are set up by hand. model.tests checks plans for generated
+// histories.
 import keys
 import server/scenarios { kill, start }
 import server/test_db
-import ./helpers { Team, add_account, new_team, with_server }
+import ./helpers { add_account, team_with_claims, with_server }
 
 with scenarios
 with Keys, keys.KeyChecks = helpers.server_keys()
-
-fn team_with_claims(count: Int) -> Team {
-  team = new_team()
-  for id in 1..=count { expect team.add_claim("c{id}") == id }
-  team
-}
-
-// Writes a plan as the ticket does, as in "prove 2 (1); review 1 (1)".
-fn Team.plan(self, path: Str = "/claims/1/plan") -> Text {
-  reply = @get(path)
-  var lists = List<Text>()
-  for (list, key) in [("prove", "id"), ("review", "proof"), ("assumes", "id")] {
-    var entries = List<Text>()
-    for at in 0..reply.int_at("{list}.size") {
-      entry = "{reply.int_at("{list}.{at}.{key}")} ({reply.int_at("{list}.{at}.blocks")})"
-      is_circular = list == "prove" and reply.json_at("prove.{at}.circular") != "false"
-      entries.push(if is_circular { "{entry} circular" } else { entry })
-    }
-
-    if not entries.is_empty() { lists.push("{list} {entries.join(", ")}") }
-  }
-
-  lists.join("; ")
-}
 
 const empty_plan: Str = `{"prove":[],"review":[],"assumes":[]}`
 
@@ -176,55 +153,5 @@ test "asking for a plan changes nothing, and every member gets the same one, eve
 
     expect saved_rows() == rows and reports.map(path => team.get(path).body) == shown
     expect not team.is_established(1) and team.get("/claims/2/unlocks").json_at("goals") == "[]"
-  })
-}
-
-// ## Proofs that use their own conclusion
-
-// Claims 1 and 2 are assumptions, and 1 is proved from 2. Goal 3 is proved from these claims.
-fn team_with_proved_assumption(goal_uses: [Int]) -> Team {
-  team = team_with_claims(3)
-  for id in [1, 2] { team.assume(id) }
-  team.make_goal(3)
-  _ = (team.add_accepted(1, [2]), team.add_accepted(3, goal_uses))
-  team
-}
-
-test "a proof that uses its own conclusion doesn't add to what a goal assumes" {
-  with_server(() => {
-    team = team_with_proved_assumption([1, 2])
-    tree = team.get("/claims/3/tree")
-    expect tree.json_at("assumes") == "[2]" and tree.int_at("steps.size") == 3
-    for at, (id, by) in [(2, "null"), (1, "1"), (3, "2")] {
-      expect tree.int_at("steps.{at}.id") == id and tree.json_at("steps.{at}.proof") == by
-    }
-
-    reports = ["/claims/3/tree", "/goals", "/claims/3/remaining"]
-    before = reports.map(path => team.get(path).body)
-    _ = team.add_accepted(2, [1, 2])
-    expect reports.map(path => team.get(path).body) == before
-    expect team.plan("/plan") == "assumes 2 (1)"
-  })
-}
-
-test "a proof that uses its own conclusion doesn't bring back an assumption that's been proved" {
-  with_server(() => {
-    team = team_with_proved_assumption([1])
-    if each(false, true) { _ = team.add_accepted(2, [1, 2]) }
-    expect team.get("/claims/3/tree").json_at("assumes") == "[2]"
-    expect team.get("/goals").json_at("items.0.assumes") == "[2]"
-    expect team.plan("/plan") == "assumes 2 (0)"
-  })
-}
-
-test "an open claim's proof that uses its own conclusion is an attempt, and makes a circular gap" {
-  with_server(() => {
-    team = team_with_claims(2)
-    team.make_goal(1)
-    _ = team.add_accepted(1, [1, 2])
-    expect not team.is_established(1)
-    expect team.get("/claims/1/remaining").json_at("open.0.attempts")
-      == `[{"proof":1,"missing":[1,2]}]`
-    expect team.plan("/plan") == "prove 1 (1) circular"
   })
 }

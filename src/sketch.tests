@@ -1,5 +1,5 @@
-// Small projects for the tests of plans, with a slow model that's written from the ticket's words
-// and shares no code with the server. A claim is a number below `size`.
+// Small projects for the tests of plans, with a slow model that's written from the rules under
+// "Plans" in README.md, and shares no code with the server. A claim is a number below `size`.
 import random
 import ./logic { Rule, Theory }
 import ./planning { Entry, Plan }
@@ -101,7 +101,7 @@ fn expect_list(entries: [Entry], allowed: [Size], blocks: fn(Size) -> Int) {
   }
 }
 
-// Checks all that the ticket asks of a plan.
+// Checks all that README.md asks of a plan.
 pub fn Sketch.expect_allows(self, targets: [Size], plan: Plan) {
   gaps = @plain_gaps() + @circular_gaps()
   all_waiting = List.filled_by(@waiting.size, at => Size(at))
