@@ -53,3 +53,40 @@ test "an open claim's proof that uses its own conclusion is an attempt, and make
     expect team.plan("/plan") == "prove 1 (1) circular"
   })
 }
+
+// Claim 2 is a circular gap. Once claim 1 is one too, `blocks` takes each as a way round the other.
+test "a proof that uses its own conclusion can change a plan's blocks" {
+  with_server(() => {
+    team = team_with_claims(2)
+    _ = (team.add_accepted(1, [2]), team.add_accepted(2, [2]))
+    expect team.plan() == "prove 2 (1) circular"
+
+    _ = team.add_accepted(1, [1])
+    expect team.plan() is "prove 1 (0) circular" | "prove 2 (0) circular"
+  })
+}
+
+fn Team.expect_goal_assumes(self, ids: Str) {
+  expect @get("/claims/3/tree").json_at("assumes") == ids
+  expect @get("/goals").json_at("items.0.assumes") == ids
+}
+
+// This is the example under "Circles" in README.md.
+test "a longer circle adds to what a goal assumes, until either of its proofs stops counting" {
+  with_server(() => {
+    team = team_with_proved_assumption([1, 2])
+    expect team.add_claim("c4") == 4
+    team.expect_goal_assumes("[2]")
+
+    _ = (team.add_accepted(4, [2]), team.add_accepted(2, [1, 4]))
+    team.expect_goal_assumes("[1,2]")
+
+    if each(true, false) {
+      expect team.review_now(team.reviewer, 3, "rejected").status() == 201
+    } else {
+      expect team.withdraw(team.researcher, 4).status() == 204
+    }
+
+    team.expect_goal_assumes("[2]")
+  })
+}

@@ -1,9 +1,10 @@
+import json
 import keys
 import tasks
 import server/db
-import server/scenarios
+import server/scenarios { Reply }
 import server/test_db
-import ./helpers { add_account, new_team, with_server }
+import ./helpers { Team, add_account, item_ids, new_team, with_server }
 
 with scenarios
 with Keys, keys.KeyChecks = helpers.server_keys()
@@ -49,6 +50,31 @@ test "only a lead changes a title, which suspends nothing" {
     expect team.retitle(team.lead, id, "Riemann hypothesis").status() == 204
     expect team.get("/claims/{id}").text_at("title") == "Riemann hypothesis"
     expect team.is_established(id)
+  })
+}
+
+// Sends the title to each route that takes one.
+fn Team.send_title(self, title: Str) -> List<Reply> {
+  titled_claim = json.object().put("title", title).put("statement", "it holds").finish()
+  [
+    @lead.post("/projects", json.object().put("title", title).finish()),
+    @lead.post("{@path}/claims", titled_claim),
+    @retitle(@lead, 1, title),
+  ]
+}
+
+test "a title can't be blank or over 200 characters, for a project or a claim" {
+  with_server(() => {
+    team = new_team()
+    _ = team.add_claim("a")
+    for title in [" ", "∀".repeat(201)] {
+      for reply in team.send_title(title) {
+        expect reply.status() == 400 and reply.text_at("field") == "title"
+      }
+    }
+
+    expect team.send_title("∀".repeat(200)).map(reply => reply.status()) == [201, 201, 204]
+    expect item_ids(team.get("/claims")) == [1, 2]
   })
 }
 

@@ -38,6 +38,11 @@ pub fn expect_own_wording(reply: Reply, claim_id: Int) {
   expect reply.text_at("error").contains("claim {claim_id} ")
 }
 
+pub fn item_ids(list: Reply) -> List<Int> {
+  expect list.status() == 200
+  List.filled_by(list.int_at("items.size"), at => list.int_at("items.{at}.id"))
+}
+
 // A project with a member in each role. Their names begin with the project's title.
 pub data Team { path: Text, lead: TestClient, reviewer: TestClient, researcher: TestClient }
 

@@ -1,6 +1,6 @@
 import keys
 import server/scenarios { Reply, anonymous }
-import ./helpers { Team, add_account, expect_refusal, new_team, with_server }
+import ./helpers { Team, add_account, expect_refusal, item_ids, new_team, with_server }
 
 with scenarios
 with Keys, keys.KeyChecks = helpers.server_keys()
@@ -18,10 +18,6 @@ fn with_project(scene: fn(Team)) {
 fn expect_unknown(reply: Reply, name: Str) {
   expect_refusal(reply, 400, "unknown_parameter")
   expect reply.text_at("error").starts_with("{name}: ")
-}
-
-fn ids(reply: Reply) -> List<Int> {
-  List.filled_by(reply.int_at("items.size"), at => reply.int_at("items.{at}.id"))
 }
 
 test "a filter that doesn't exist is refused, by name" {
@@ -45,10 +41,11 @@ test "a filter that doesn't exist is refused, by name" {
 
 test "the filters that exist work, and a stranger's refusal comes first" {
   with_project(team => {
-    expect ids(team.get("/proofs?uses=2")) == [1]
-    expect ids(team.get("/proofs?proves=1&uses=2&limit=5")) == [1]
+    expect item_ids(team.get("/proofs?uses=2")) == [1]
+    expect item_ids(team.get("/proofs?proves=1&uses=2&limit=5")) == [1]
     first = team.get("/claims?limit=2")
-    expect ids(first) == [1, 2] and ids(team.get("/claims?after={first.text_at("next")}")) == [3]
+    expect item_ids(first) == [1, 2]
+      and item_ids(team.get("/claims?after={first.text_at("next")}")) == [3]
     expect team.get("/ranking?limit=1").int_at("items.size") == 1
 
     expect add_account("out").get("{team.path}/proofs?status=accepted").status() == 404
@@ -124,7 +121,7 @@ test "an unknown parameter is refused before a missing proof" {
 
 test "a parameter's name may be escaped, and a write ignores its query" {
   with_project(team => {
-    expect ids(team.get("/proofs?%75ses=2")) == [1]
+    expect item_ids(team.get("/proofs?%75ses=2")) == [1]
     expect team.lead.put("{team.path}/goals/1?x=1", "").status() == 204
   })
 }

@@ -1,6 +1,6 @@
 import keys
 import server/scenarios
-import ./helpers { expect_refusal, new_team, with_server }
+import ./helpers { Team, expect_refusal, item_ids, new_team, team_with_claims, with_server }
 
 with scenarios
 with Keys, keys.KeyChecks = helpers.server_keys()
@@ -17,6 +17,23 @@ test "a claim's competing proofs are listed, and so are those that use it" {
     using_c = team.get("/proofs?uses={c}")
     expect using_c.int_at("items.size") == 2 and using_c.int_at("items.1.id") == third
     expect team.get("/proofs/{first}").text_at("argument") == "team-researcher says so"
+  })
+}
+
+test "a withdrawn proof is still listed among a claim's users, and a list leaves out arguments" {
+  with_server(() => {
+    team = team_with_claims(3)
+    _ = (team.add_accepted(1, [2]), team.add_accepted(1, []), team.add_accepted(3, [2]))
+    expect team.withdraw(team.researcher, 1).status() == 204
+
+    first = team.get("/proofs?uses=2&limit=1")
+    expect item_ids(first) == [1] and first.text_at("items.0.status") == "withdrawn"
+    expect not first.body.contains("argument")
+    expect team.get("/proofs/1").text_at("argument") == "team-researcher says so"
+
+    second = team.get("/proofs?uses=2&limit=1&after={first.text_at("next")}")
+    expect item_ids(second) == [3] and not second.body.contains(`"next":"`)
+    for filter in ["uses", "proves"] { expect item_ids(team.get("/proofs?{filter}=99")) == [] }
   })
 }
 
@@ -49,6 +66,27 @@ test "rewording a claim suspends the proofs that name it, and no others" {
     expect team.proof_status(other) == "proposed"
     expect team.get("/proofs/{using_b}").json_at("uses.0")
       == `{"id":2,"revision":1,"current_revision":2}`
+  })
+}
+
+// The revisions are those of the proof's one use.
+fn Team.expect_proof(self, status: Str, version: Int, revision: Int, current_revision: Int) {
+  shown = @get("/proofs/1")
+  expect shown.text_at("status") == status and shown.int_at("version") == version
+  expect shown.int_at("uses.0.revision") == revision
+  expect shown.int_at("uses.0.current_revision") == current_revision
+}
+
+test "a rejection records the wordings that it was for, and outlasts another rewording" {
+  with_server(() => {
+    team = team_with_claims(2)
+    _ = team.add_accepted(1, [2])
+    team.reword(team.researcher, 2)
+    team.expect_proof("suspended", version: 4, revision: 1, current_revision: 2)
+    expect team.review_now(team.reviewer, 1, "rejected").status() == 201
+    team.expect_proof("rejected", version: 5, revision: 2, current_revision: 2)
+    team.reword(team.researcher, 2)
+    team.expect_proof("rejected", version: 6, revision: 2, current_revision: 3)
   })
 }
 

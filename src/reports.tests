@@ -1,7 +1,7 @@
 import json
 import keys
 import server/scenarios
-import ./helpers { expect_refusal, new_team, with_server }
+import ./helpers { expect_refusal, item_ids, new_team, team_with_claims, with_server }
 
 with scenarios
 with Keys, keys.KeyChecks = helpers.server_keys()
@@ -104,6 +104,17 @@ test "a lemma's count is the goals that it finishes alone" {
     expect team.get("/ranking").json_at("items")
       == `[{"id":3,"title":"third","unlocks":1},{"id":5,"title":"half","unlocks":1}]`
     expect team.get("/claims/{key}/unlocks").json_at("goals") == "[]"
+  })
+}
+
+test "the ranking's limit is any number from 1 up" {
+  with_server(() => {
+    team = team_with_claims(3)
+    team.make_goal(2)
+    ranking = team.get("/ranking?limit=1000")
+    expect item_ids(ranking) == [2, 1, 3]
+    for at, count in [1, 0, 0] { expect ranking.int_at("items.{at}.unlocks") == count }
+    for limit in ["0", "x"] { expect team.get("/ranking?limit={limit}").status() == 400 }
   })
 }
 

@@ -57,6 +57,31 @@ test "the latest review decides, and has to have seen the one before" {
   })
 }
 
+test "reviews are numbered and listed in order, each with its comment or an empty one" {
+  with_server(() => {
+    team = new_team()
+    _ = team.propose(team.add_claim("a"), [])
+    body = `{"verdict":"rejected","version":1,"comment":"Why is ε > 0?"}`
+    first = team.reviewer.post("{team.path}/proofs/1/reviews", body)
+    expect first.status() == 201 and first.body == `{"number":1}`
+    second = team.review(team.lead, 1, "accepted", 2)
+    expect second.status() == 201 and second.body == `{"number":2}`
+
+    history = team.get("/proofs/1/reviews")
+    expect history.int_at("items.size") == 2
+    for at, (reviewer, verdict, comment) in [
+      ("team-reviewer", "rejected", "Why is ε > 0?"),
+      ("team-lead", "accepted", ""),
+    ] {
+      expect history.text_at("items.{at}.reviewer") == reviewer
+      expect history.text_at("items.{at}.verdict") == verdict
+      expect history.text_at("items.{at}.comment") == comment
+    }
+
+    expect team.is_established(1)
+  })
+}
+
 test "a suspended proof comes back by a new review, and not by the old wording" {
   with_server(() => {
     team = new_team()
