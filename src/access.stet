@@ -13,7 +13,7 @@ import server/row_ids
 import server/tables { Admits, OfTenant }
 import server/verbs
 import ./inputs
-import ./standing { Citation }
+import ./standing { Citation, Proof, Verdict }
 
 // ## Accounts
 // A caller's id is their account's name. The one member of staff is the admin, whose account the
@@ -224,12 +224,21 @@ pub data ReviewTables {
   premises: sql.Writable<Premises>,
 }
 
-pub fn to_review(member: Member, author: Str) -> ReviewTables {
-  claim if succeeds { member.role is :reviewer | :lead and member.name != author }
+// Nobody accepts their own proof. That covers its proposer as well as its author, so that a
+// reviewer can't give their proof away and then accept it.
+pub fn to_review(member: Member, proof: Proof, verdict: Verdict) -> ReviewTables {
+  claim succeeds
+    == (member.role is :reviewer | :lead
+      and member.name != proof.author
+      and (verdict is :rejected or member.name != proof.proposer))
 
   member.must_be(:reviewer)
-  if author == member.name {
+  if member.name == proof.author {
     fail error.forbidden("it's your own proof", code: "own_proof")
+  }
+
+  if verdict is :accepted and member.name == proof.proposer {
+    fail error.forbidden("you proposed it", code: "own_proof")
   }
 
   ReviewTables {
@@ -237,11 +246,4 @@ pub fn to_review(member: Member, author: Str) -> ReviewTables {
     proofs: Proofs.writable(member.project),
     premises: Premises.writable(member.project),
   }
-}
-
-// Or a reviewer could give their own proof away, and then accept it with no second person.
-pub fn must_not_be_proposer(member: Member, proposer: Str) {
-  claim succeeds == (member.name != proposer)
-
-  if proposer == member.name { fail error.forbidden("you proposed it", code: "own_proof") }
 }

@@ -9,8 +9,8 @@ import server/verbs { Verbs }
 import ./access { Member }
 import ./claims
 import ./inputs { Paging }
-import ./standing { Citation, Decision, ProofStatus, Revisions }
-import ./stored { ProofRow }
+import ./standing { Citation, Decision, Proof, ProofStatus, Revisions }
+import ./stored
 
 pub fn add_routes(edit router: http.Router<Text>) {
   router.change("POST /projects/:project/proofs", propose)
@@ -99,22 +99,16 @@ data ProofView is Json {
   argument: Text? = none,  // A list leaves this out.
 }
 
-fn views(member: Member, edit tx: Tx, rows: [ProofRow]) -> List<ProofView> {
-  present = stored.revisions(member, edit tx)
-  var shown = List<ProofView>()
-  for at, found in stored.with_uses(member, edit tx, rows) {
-    shown.push(ProofView {
-      id: found.id,
-      status: found.status(present),
-      version: found.version(present),
-      author: rows[at].author,
-      proposer: rows[at].proposer,
-      proves: citation_view(found.proves, present),
-      uses: found.uses.map(used => citation_view(used, present)),
-    })
+fn proof_view(proof: Proof, present: Revisions) -> ProofView {
+  ProofView {
+    id: proof.id,
+    status: proof.status(present),
+    version: proof.version(present),
+    author: proof.author,
+    proposer: proof.proposer,
+    proves: citation_view(proof.proves, present),
+    uses: proof.uses.map(used => citation_view(used, present)),
   }
-
-  shown
 }
 
 data Filter is http.Query { proves: Int? = none, uses: Int? = none }
@@ -135,32 +129,43 @@ fn matching(member: Member, filter: Filter) -> sql.Rows<Matched> {
 
 fn list_proofs(member: Member, edit tx: Tx, filter: Filter, paging: Paging) -> Page<ProofView> {
   page = tx.page<Matched>(matching(member, filter), "id", paging.page())
-  rows = tx.all<ProofRow>("""
-    select * from {stored.proof_rows(member)} found
-    where id = any({page.items.map(matched => matched.id)}) order by id
-    """)
-  Page { items: views(member, edit tx, rows), next: page.next }
+  proofs = stored.page_of_proofs(member, edit tx, page.items.map(matched => matched.id))
+  present = stored.revisions(member, edit tx)
+  Page { items: proofs.map(proof => proof_view(proof, present)), next: page.next }
 }
 
 fn show_proof(member: Member, edit tx: Tx, id: Int) -> ProofView {
-  found = stored.proof_row(member, edit tx, id)
+  proof = stored.proof(member, edit tx, id)
   argument =
     row.required(tx.one<Text>("select argument from {access.proofs(member)} where id = {id}"))
-  ProofView { ..views(member, edit tx, [found])[0], argument }
+  ProofView { ..proof_view(proof, stored.revisions(member, edit tx)), argument }
+}
+
+// A withdrawal or a handover only needs these, so it doesn't read the proof's uses.
+data Custody is Row { author: Text, decision: Decision }
+
+fn custody_of(member: Member, edit tx: Tx, id: Int) -> Custody {
+  error.found(
+    tx.one<Custody>("select author, decision from {access.proofs(member)} where id = {id}")
+  )
 }
 
 fn withdraw(member: Member, edit tx: Tx, id: Int) {
-  found = stored.proof_row(member, edit tx, id)
-  proofs = access.proofs_for_author_or_lead(member, author: found.author)
+  proofs = access.proofs_for_author_or_lead(member, custody_of(member, edit tx, id).author)
   tx.must_change("update {proofs} set decision = {Decision.withdrawn} where id = {id}")
+}
+
+// A withdrawal is final, so the proof can't then be reviewed or handed over.
+pub fn must_not_be_withdrawn(decision: Decision) {
+  if decision is :withdrawn { fail error.conflict("it was withdrawn", code: "withdrawn") }
 }
 
 data NewAuthor is Json { name: Text }
 
 fn hand_over(member: Member, edit tx: Tx, id: Int, new: NewAuthor) {
-  found = stored.proof_row(member, edit tx, id)
-  proofs = access.proofs_for_author_or_lead(member, author: found.author)
-  if found.decision is :withdrawn { fail error.conflict("it was withdrawn", code: "withdrawn") }
+  custody = custody_of(member, edit tx, id)
+  proofs = access.proofs_for_author_or_lead(member, custody.author)
+  must_not_be_withdrawn(custody.decision)
   error.check(has_member(member, edit tx, new.name), "that isn't a member", code: "not_a_member")
   tx.must_change("update {proofs} set author = {new.name} where id = {id}")
 }

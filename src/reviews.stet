@@ -7,21 +7,14 @@ import server/http { Created }
 import server/verbs { Verbs }
 import ./access { Member, ReviewTables }
 import ./inputs { Paging }
-import ./standing { Decision, Proof, Revisions }
+import ./proofs
+import ./standing { Proof, Revisions, Verdict }
 import ./stored
 
 pub fn add_routes(edit router: http.Router<Text>) {
   router.change("POST /projects/:project/proofs/:id/reviews", review)
   router.query("GET /projects/:project/proofs/:id/reviews", list_reviews)
 }
-
-table Verdict | decision: Decision {
-  accepted    | :accepted
-  rejected    | :rejected
-}
-
-Verdict is Json
-Verdict is Row
 
 type Comment = Text where it.char_count() <= 20_000
 
@@ -36,18 +29,16 @@ fn review(reviewer: Member, edit tx: Tx, id: Int, new: NewReview) -> Created<Rev
 
   // Nobody accepts their own proof, whether they wrote it or were handed it.
   claim if succeeds and new.verdict is :accepted {
-    any stored.proof_row(_, _, read_id) returned accepted {
+    any stored.proof(_, _, read_id) returned accepted {
       read_id == id and reviewer.name != accepted.proposer and reviewer.name != accepted.author
     }
   }
 
-  row = stored.proof_row(reviewer, edit tx, id)
-  tables = access.to_review(reviewer, author: row.author)
-  if new.verdict is :accepted { access.must_not_be_proposer(reviewer, row.proposer) }
-  found = stored.with_uses(reviewer, edit tx, [row])[0]
+  proof = stored.proof(reviewer, edit tx, id)
+  tables = access.to_review(reviewer, proof, new.verdict)
   present = stored.revisions(reviewer, edit tx)
-  must_be_reviewable(found, present, new.version)
-  reviewed = save_review(reviewer, edit tx, tables, found, proof_only(present), new)
+  must_be_reviewable(proof, present, new.version)
+  reviewed = save_review(reviewer, edit tx, tables, proof, proof_only(present), new)
 
   // This refusal comes after every other, even the database's of a comment that it can't hold.
   // Failing rolls the review back.
@@ -58,15 +49,15 @@ fn review(reviewer: Member, edit tx: Tx, id: Int, new: NewReview) -> Created<Rev
   Created(reviewed)
 }
 
-spec fn is_reviewable(found: Proof, present: Revisions, version: Int) -> Bool {
-  found.decision is not :withdrawn and version == found.exact_version(present)
+spec fn is_reviewable(proof: Proof, present: Revisions, version: Int) -> Bool {
+  proof.decision is not :withdrawn and version == proof.exact_version(present)
 }
 
-fn must_be_reviewable(found: Proof, present: Revisions, version: Int) {
-  claim succeeds == is_reviewable(found, present, version)
+fn must_be_reviewable(proof: Proof, present: Revisions, version: Int) {
+  claim succeeds == is_reviewable(proof, present, version)
 
-  if found.decision is :withdrawn { fail error.conflict("it was withdrawn", code: "withdrawn") }
-  if version != found.version(present) {
+  proofs.must_not_be_withdrawn(proof.decision)
+  if version != proof.version(present) {
     fail error.conflict("it was reviewed, or a claim was reworded, since then", code: "changed")
   }
 }
@@ -75,13 +66,13 @@ fn save_review(
   reviewer: Member,
   edit tx: Tx,
   tables: ReviewTables,
-  found: Proof,
+  proof: Proof,
   present: ProofOnly<Revisions>,
   new: NewReview,
 ) -> Reviewed {
-  proved require is_reviewable(found, present, new.version)
+  proved require is_reviewable(proof, present, new.version)
 
-  (id, number) = (found.id, found.review_count + 1)
+  (id, number) = (proof.id, proof.review_count + 1)
   tx.execute("""
     insert into {tables.reviews} (proof_id, number, version, verdict, reviewer, comment)
     values ({id}, {number}, {new.version}, {new.verdict}, {reviewer.name}, {new.comment})
@@ -144,6 +135,6 @@ data Review is Json, Row {
 }
 
 fn list_reviews(member: Member, edit tx: Tx, id: Int, paging: Paging) -> Page<Review> {
-  _ = stored.proof_row(member, edit tx, id)
+  _ = error.found(tx.one<Int>("select id from {access.proofs(member)} where id = {id}"))
   tx.page<Review>(access.reviews(member).where("proof_id = {id}"), "number", paging.page())
 }

@@ -17,8 +17,18 @@ pub fn Claim.is_assumed(self) -> Bool { @assumed_revision == @revision }
 pub type Decision = proposed | accepted | rejected | withdrawn
 pub Decision is Row
 
+pub table Verdict | decision: Decision {
+  accepted        | :accepted
+  rejected        | :rejected
+}
+
+pub Verdict is Json
+pub Verdict is Row
+
 pub data Proof {
   id: Int,
+  proposer: Text,
+  author: Text,  // Whoever looks after it now.
   decision: Decision,
   review_count: Int,
   proves: Citation,

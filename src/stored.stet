@@ -10,7 +10,20 @@ pub fn revisions(member: Member, edit tx: Tx) -> Revisions {
   Revisions { by_claim: tx.all<Int>("select revision from {access.claims(member)} order by id") }
 }
 
-pub data ProofRow is Row {
+// ## Proofs
+
+// Fails with 404 if there's no such proof.
+pub fn proof(member: Member, edit tx: Tx, id: Int) -> Proof {
+  row = error.found(tx.find<ProofRow>(proof_rows(member), id))
+  row.into_proof(uses_by_proof(member, edit tx, [id]))
+}
+
+// Returns them in the order of their ids.
+pub fn page_of_proofs(member: Member, edit tx: Tx, ids: List<Int>) -> List<Proof> {
+  read_proofs(member, edit tx, proof_rows(member).where("id = any({ids})"))
+}
+
+data ProofRow is Row {
   id: Int,
   claim_id: Int,
   revision: Int,
@@ -20,41 +33,50 @@ pub data ProofRow is Row {
   author: Text,
 }
 
-pub fn proof_rows(member: Member) -> sql.Rows<ProofRow> {
+fn proof_rows(member: Member) -> sql.Rows<ProofRow> {
   """
     select id, claim_id, revision, decision, review_count, proposer, author
     from {access.proofs(member)}
     """
 }
 
-pub fn proof_row(member: Member, edit tx: Tx, id: Int) -> ProofRow {
-  error.found(tx.find<ProofRow>(proof_rows(member), id))
+fn ProofRow.into_proof(take self, uses: Map<Int, List<Citation>>) -> Proof {
+  Proof {
+    id: @id,
+    proposer: @proposer,
+    author: @author,
+    decision: @decision,
+    review_count: @review_count,
+    proves: Citation { id: @claim_id, revision: @revision },
+    uses: copy uses.get(@id) else [],  // A proof may use no claims.
+  }
+}
+
+fn read_proofs(member: Member, edit tx: Tx, wanted: sql.Rows<ProofRow>) -> List<Proof> {
+  rows = tx.all<ProofRow>("select * from {wanted} wanted order by id")
+  uses = uses_by_proof(member, edit tx, rows.map(row => row.id))
+  var proofs = List<Proof>()
+  for row in take rows { proofs.push(row.into_proof(uses)) }
+  proofs
 }
 
 data UsesRow is Row { proof_id: Int, ids: List<Int>, revisions: List<Int> }
 
-// Returns the proof for each row, in the same order.
-pub fn with_uses(member: Member, edit tx: Tx, rows: [ProofRow]) -> List<Proof> {
+fn uses_by_proof(member: Member, edit tx: Tx, proof_ids: List<Int>) -> Map<Int, List<Citation>> {
   var uses = Map<Int, List<Citation>>()
-  for found in tx.all<UsesRow>("""
+  for row in tx.all<UsesRow>("""
     select proof_id, array_agg(claim_id order by claim_id) as ids,
       array_agg(revision order by claim_id) as revisions
-    from {access.premises(member)} where proof_id = any({rows.map(row => row.id)}) group by proof_id
+    from {access.premises(member)} where proof_id = any({proof_ids}) group by proof_id
     """) {
-    uses[found.proof_id] = List.filled_by(found.ids.size, at => Citation {
-      id: found.ids[at],
-      revision: found.revisions[at],
-    })
+    uses[row.proof_id] =
+      List.filled_by(row.ids.size, at => Citation { id: row.ids[at], revision: row.revisions[at] })
   }
 
-  rows.map(row => Proof {
-    id: row.id,
-    decision: row.decision,
-    review_count: row.review_count,
-    proves: Citation { id: row.claim_id, revision: row.revision },
-    uses: copy uses.get(row.id) else [],  // A proof may use no claims.
-  })
+  uses
 }
+
+// ## A whole project
 
 fn all_claims(member: Member, edit tx: Tx) -> List<Claim> {
   tx.all<Claim>("select * from {access.claims(member)} order by id")
@@ -64,7 +86,7 @@ fn all_proofs(member: Member, edit tx: Tx, rows: sql.Rows<ProofRow>) -> List<Pro
   // Postgres only hashes a long list of ids if it plans the statement for that list. A plan that it
   // has kept may search the whole list for each premise. This lasts until the snapshot ends.
   _ = tx.one<Text>("select set_config('plan_cache_mode', 'force_custom_plan', true)")
-  with_uses(member, edit tx, tx.all<ProofRow>("select * from {rows} found order by id"))
+  read_proofs(member, edit tx, rows)
 }
 
 pub fn analyzed(member: Member, edit tx: Tx) -> Analysis {
