@@ -15,12 +15,12 @@ pub fn revisions(member: Member, edit tx: Tx) -> Revisions {
 // Fails with 404 if there's no such proof.
 pub fn proof(member: Member, edit tx: Tx, id: Int) -> Proof {
   row = error.found(tx.find<ProofRow>(proof_rows(member), id))
-  row.into_proof(uses_by_proof(member, edit tx, [id]))
+  row.into_proof(uses_by_proof(member, edit tx, [id], :page))
 }
 
 // Returns them in the order of their ids.
 pub fn page_of_proofs(member: Member, edit tx: Tx, ids: List<Int>) -> List<Proof> {
-  read_proofs(member, edit tx, proof_rows(member).where("id = any({ids})"))
+  read_proofs(member, edit tx, proof_rows(member).where("id = any({ids})"), :page)
 }
 
 data ProofRow is Row {
@@ -52,9 +52,17 @@ fn ProofRow.into_proof(take self, uses: Map<Int, List<Citation>>) -> Proof {
   }
 }
 
-fn read_proofs(member: Member, edit tx: Tx, wanted: sql.Rows<ProofRow>) -> List<Proof> {
+// Whether a read is of at most a page of proofs, or may be of all that a project has.
+type Extent = page | project
+
+fn read_proofs(
+  member: Member,
+  edit tx: Tx,
+  wanted: sql.Rows<ProofRow>,
+  extent: Extent,
+) -> List<Proof> {
   rows = tx.all<ProofRow>("select * from {wanted} wanted order by id")
-  uses = uses_by_proof(member, edit tx, rows.map(row => row.id))
+  uses = uses_by_proof(member, edit tx, rows.map(row => row.id), extent)
   var proofs = List<Proof>()
   for row in take rows { proofs.push(row.into_proof(uses)) }
   proofs
@@ -62,7 +70,18 @@ fn read_proofs(member: Member, edit tx: Tx, wanted: sql.Rows<ProofRow>) -> List<
 
 data UsesRow is Row { proof_id: Int, ids: List<Int>, revisions: List<Int> }
 
-fn uses_by_proof(member: Member, edit tx: Tx, proof_ids: List<Int>) -> Map<Int, List<Citation>> {
+fn uses_by_proof(
+  member: Member,
+  edit tx: Tx,
+  proof_ids: List<Int>,
+  extent: Extent,
+) -> Map<Int, List<Citation>> {
+  // Postgres only hashes a long list of ids if it plans the statement for that list. A plan that it
+  // has kept may search the whole list for each premise. This lasts until the snapshot ends.
+  if extent is :project {
+    _ = tx.one<Text>("select set_config('plan_cache_mode', 'force_custom_plan', true)")
+  }
+
   var uses = Map<Int, List<Citation>>()
   for row in tx.all<UsesRow>("""
     select proof_id, array_agg(claim_id order by claim_id) as ids,
@@ -82,19 +101,12 @@ fn all_claims(member: Member, edit tx: Tx) -> List<Claim> {
   tx.all<Claim>("select * from {access.claims(member)} order by id")
 }
 
-fn all_proofs(member: Member, edit tx: Tx, rows: sql.Rows<ProofRow>) -> List<Proof> {
-  // Postgres only hashes a long list of ids if it plans the statement for that list. A plan that it
-  // has kept may search the whole list for each premise. This lasts until the snapshot ends.
-  _ = tx.one<Text>("select set_config('plan_cache_mode', 'force_custom_plan', true)")
-  read_proofs(member, edit tx, rows)
-}
-
 pub fn analyzed(member: Member, edit tx: Tx) -> Analysis {
   accepted = proof_rows(member).where("decision = {Decision.accepted}")
-  Analysis.of(all_claims(member, edit tx), all_proofs(member, edit tx, accepted))
+  Analysis.of(all_claims(member, edit tx), read_proofs(member, edit tx, accepted, :project))
 }
 
 pub fn outlook(member: Member, edit tx: Tx) -> Outlook {
   live = proof_rows(member).where("decision in ({Decision.accepted}, {Decision.proposed})")
-  Outlook.of(all_claims(member, edit tx), all_proofs(member, edit tx, live))
+  Outlook.of(all_claims(member, edit tx), read_proofs(member, edit tx, live, :project))
 }
