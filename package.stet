@@ -8,3 +8,7 @@ limits src/main.stet
   // One file says which rows a statement can reach. Plain SQL can reach any.
   only src/access may use server/tables
   nobody may use db.unchecked
+
+  // Reads are added by src/reads.stet, which refuses unknown query parameters.
+  nobody may use verbs.Verbs.query, verbs.Verbs.read, verbs.Verbs.read_with_access
+  nobody may use verbs.Verbs.stream, verbs.Verbs.stream_with_access

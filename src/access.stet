@@ -12,7 +12,6 @@ import server/owned
 import server/row_ids
 import server/tables { Admits, OfTenant }
 import server/verbs
-import ./inputs
 import ./standing { Citation, Proof, Verdict }
 
 // ## Accounts
@@ -63,17 +62,16 @@ pub Role is Row
 data Membership is Row { role: Role }
 pub type Seats = tables.Seats<Membership>
 
-// A caller who belongs to the project in the path. Anyone else gets 404, whatever their query has.
+// A caller who belongs to the project in the path. Anyone else gets 404.
 pub check Member { project: owned.Tenant, pub name: Text, role: Role }
 
-data InProject { project: Text, request: http.Request }
+data InProject { project: Text }
 
 pub Member is verbs.Caller<Text> {
   checks = ["member"]
 
   fn admit(take by: SignedIn<Text>, given: InProject, edit tx: Tx) -> Member {
     (project, membership) = Seats.admit_in(edit tx, by.owner(), given.project)
-    if not given.request.may_write() { inputs.refuse_unknown_parameters(given.request) }
     Member { project, name: by.id, role: membership.role }
   }
 

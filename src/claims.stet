@@ -10,16 +10,17 @@ import server/verbs { Verbs }
 import ./access { Member }
 import ./analysis { Analysis, ClaimStatus }
 import ./inputs { Paging, Title }
+import ./reads
 import ./standing { Citation }
 import ./stored
 
 pub fn add_routes(edit router: http.Router<Text>) {
   router.change("POST /projects/:project/claims", add_claim)
-  router.query("GET /projects/:project/claims", list_claims)
-  router.query("GET /projects/:project/claims/:id", show_claim)
+  reads.query(edit router, "GET /projects/:project/claims", list_claims)
+  reads.query(edit router, "GET /projects/:project/claims/:id", show_claim)
   router.change("PUT /projects/:project/claims/:id/title", retitle)
   router.change("PUT /projects/:project/claims/:id/statement", reword)
-  router.query("GET /projects/:project/claims/:id/wordings", list_wordings)
+  reads.query(edit router, "GET /projects/:project/claims/:id/wordings", list_wordings)
 }
 
 const max_claims = 10_000

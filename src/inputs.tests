@@ -119,6 +119,15 @@ test "an unknown parameter is refused before a missing proof" {
   with_project(team => expect_unknown(team.get("/proofs/3?x=1"), "x"))
 }
 
+test "an outsider, and then an unknown parameter, are refused before a body that's too large" {
+  with_project(team => {
+    (path, body) = ("{team.path}{each("/claims", "/plan")}", "x".repeat(2_000_000))
+    expect add_account("out").call("GET", "{path}?x=1", body).status() == 404
+    expect_unknown(team.lead.call("GET", "{path}?x=1", body), "x")
+    expect team.lead.call("GET", path, body).status() == 413
+  })
+}
+
 test "a parameter's name may be escaped, and a write ignores its query" {
   with_project(team => {
     expect item_ids(team.get("/proofs?%75ses=2")) == [1]

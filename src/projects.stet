@@ -10,11 +10,12 @@ import server/row_ids { Id }
 import server/verbs { Verbs }
 import ./access { Account, Member, Projects, Role }
 import ./inputs { Paging, Title }
+import ./reads
 
 pub fn add_routes(edit router: http.Router<Text>) {
   router.change("POST /projects", add_project)
-  router.read("GET /projects", list_projects)
-  router.query("GET /projects/:project/members", list_members)
+  reads.read(edit router, "GET /projects", list_projects)
+  reads.query(edit router, "GET /projects/:project/members", list_members)
   router.change("PUT /projects/:project/members/:name", set_member)
   router.change("DELETE /projects/:project/members/:name", remove_member)
 }
@@ -31,14 +32,8 @@ fn add_project(founder: SignedIn<Text>, edit tx: Tx, new: NewProject) -> Created
   )
 }
 
-// Admitting a `Member` checks the query of every other read.
-fn list_projects(
-  user: SignedIn<Text>,
-  request: http.Request,
-  paging: http.Later<Paging>,
-) -> Page<Project> {
-  inputs.refuse_unknown_parameters(request)
-  db.page<Project>(access.projects_of(user), "title, id", paging.read().page())
+fn list_projects(user: SignedIn<Text>, paging: Paging) -> Page<Project> {
+  db.page<Project>(access.projects_of(user), "title, id", paging.page())
 }
 
 data Seat is Json, Row { name: Text, role: Role }

@@ -9,13 +9,14 @@ import server/verbs { Verbs }
 import ./access { Member }
 import ./claims
 import ./inputs { Paging }
+import ./reads
 import ./standing { Citation, Decision, Proof, ProofStatus, Revisions }
 import ./stored
 
 pub fn add_routes(edit router: http.Router<Text>) {
   router.change("POST /projects/:project/proofs", propose)
-  router.query("GET /projects/:project/proofs", list_proofs)
-  router.query("GET /projects/:project/proofs/:id", show_proof)
+  reads.query(edit router, "GET /projects/:project/proofs", list_proofs)
+  reads.query(edit router, "GET /projects/:project/proofs/:id", show_proof)
   router.change("DELETE /projects/:project/proofs/:id", withdraw)
   router.change("PUT /projects/:project/proofs/:id/author", hand_over)
 }

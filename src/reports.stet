@@ -3,22 +3,22 @@ import error
 import json { Json }
 import server/db { Page, Tx }
 import server/http
-import server/verbs { Verbs }
 import ./access { Member }
 import ./analysis { Plan, Ranked, Remaining, Summary, Tree }
 import ./inputs { Paging }
+import ./reads
 import ./standing { Citation }
 import ./stored
 
 pub fn add_routes(edit router: http.Router<Text>) {
-  router.query("GET /projects/:project/claims/:id/tree", show_tree)
-  router.query("GET /projects/:project/claims/:id/remaining", show_remaining)
-  router.query("GET /projects/:project/claims/:id/unlocks", show_unlocks)
+  reads.query(edit router, "GET /projects/:project/claims/:id/tree", show_tree)
+  reads.query(edit router, "GET /projects/:project/claims/:id/remaining", show_remaining)
+  reads.query(edit router, "GET /projects/:project/claims/:id/unlocks", show_unlocks)
   router.with(http.Options { time_limit: 2m }, slow => {
-    slow.read("GET /projects/:project/goals", list_goals)
-    slow.read("GET /projects/:project/ranking", show_ranking)
-    slow.read("GET /projects/:project/claims/:id/plan", show_claim_plan)
-    slow.read("GET /projects/:project/plan", show_plan)
+    reads.read(edit slow, "GET /projects/:project/goals", list_goals)
+    reads.read(edit slow, "GET /projects/:project/ranking", show_ranking)
+    reads.read(edit slow, "GET /projects/:project/claims/:id/plan", show_claim_plan)
+    reads.read(edit slow, "GET /projects/:project/plan", show_plan)
   })
 }
 

@@ -8,12 +8,13 @@ import server/verbs { Verbs }
 import ./access { Member, ReviewTables }
 import ./inputs { Paging }
 import ./proofs
+import ./reads
 import ./standing { Proof, Revisions, Verdict }
 import ./stored
 
 pub fn add_routes(edit router: http.Router<Text>) {
   router.change("POST /projects/:project/proofs/:id/reviews", review)
-  router.query("GET /projects/:project/proofs/:id/reviews", list_reviews)
+  reads.query(edit router, "GET /projects/:project/proofs/:id/reviews", list_reviews)
 }
 
 type Comment = Text where it.char_count() <= 20_000
