@@ -12,7 +12,7 @@ import server/owned
 import server/row_ids
 import server/tables { Admits, OfTenant }
 import server/verbs
-import ./standing { Citation, Proof, Verdict }
+import ./standing { Citation, Verdict }
 
 // ## Accounts
 // A caller's id is their account's name. The one member of staff is the admin, whose account the
@@ -224,18 +224,18 @@ pub data ReviewTables {
 
 // Nobody accepts their own proof. That covers its proposer as well as its author, so that a
 // reviewer can't give their proof away and then accept it.
-pub fn to_review(member: Member, proof: Proof, verdict: Verdict) -> ReviewTables {
+pub fn to_review(member: Member, verdict: Verdict, author: Str, proposer: Str) -> ReviewTables {
   claim succeeds
     == (member.role is :reviewer | :lead
-      and member.name != proof.author
-      and (verdict is :rejected or member.name != proof.proposer))
+      and member.name != author
+      and (verdict is :rejected or member.name != proposer))
 
   member.must_be(:reviewer)
-  if member.name == proof.author {
+  if member.name == author {
     fail error.forbidden("it's your own proof", code: "own_proof")
   }
 
-  if verdict is :accepted and member.name == proof.proposer {
+  if verdict is :accepted and member.name == proposer {
     fail error.forbidden("you proposed it", code: "own_proof")
   }
 

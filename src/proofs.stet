@@ -136,23 +136,15 @@ fn list_proofs(member: Member, edit tx: Tx, filter: Filter, paging: Paging) -> P
 }
 
 fn show_proof(member: Member, edit tx: Tx, id: Int) -> ProofView {
-  proof = stored.proof(member, edit tx, id)
+  proof = stored.whole_proof(member, edit tx, stored.proof_row(member, edit tx, id))
   argument =
     row.required(tx.one<Text>("select argument from {access.proofs(member)} where id = {id}"))
   ProofView { ..proof_view(proof, stored.revisions(member, edit tx)), argument }
 }
 
-// A withdrawal or a handover only needs these, so it doesn't read the proof's uses.
-data Custody is Row { author: Text, decision: Decision }
-
-fn custody_of(member: Member, edit tx: Tx, id: Int) -> Custody {
-  error.found(
-    tx.one<Custody>("select author, decision from {access.proofs(member)} where id = {id}")
-  )
-}
-
 fn withdraw(member: Member, edit tx: Tx, id: Int) {
-  proofs = access.proofs_for_author_or_lead(member, custody_of(member, edit tx, id).author)
+  author = stored.proof_row(member, edit tx, id).author
+  proofs = access.proofs_for_author_or_lead(member, author)
   tx.must_change("update {proofs} set decision = {Decision.withdrawn} where id = {id}")
 }
 
@@ -164,9 +156,9 @@ pub fn must_not_be_withdrawn(decision: Decision) {
 data NewAuthor is Json { name: Text }
 
 fn hand_over(member: Member, edit tx: Tx, id: Int, new: NewAuthor) {
-  custody = custody_of(member, edit tx, id)
-  proofs = access.proofs_for_author_or_lead(member, custody.author)
-  must_not_be_withdrawn(custody.decision)
+  proof_row = stored.proof_row(member, edit tx, id)
+  proofs = access.proofs_for_author_or_lead(member, proof_row.author)
+  must_not_be_withdrawn(proof_row.decision)
   error.check(has_member(member, edit tx, new.name), "that isn't a member", code: "not_a_member")
   tx.must_change("update {proofs} set author = {new.name} where id = {id}")
 }

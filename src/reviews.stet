@@ -30,13 +30,14 @@ fn review(reviewer: Member, edit tx: Tx, id: Int, new: NewReview) -> Created<Rev
 
   // Nobody accepts their own proof, whether they wrote it or were handed it.
   claim if succeeds and new.verdict is :accepted {
-    any stored.proof(_, _, read_id) returned accepted {
+    any stored.proof_row(_, _, read_id) returned accepted {
       read_id == id and reviewer.name != accepted.proposer and reviewer.name != accepted.author
     }
   }
 
-  proof = stored.proof(reviewer, edit tx, id)
-  tables = access.to_review(reviewer, proof, new.verdict)
+  row = stored.proof_row(reviewer, edit tx, id)
+  tables = access.to_review(reviewer, new.verdict, author: row.author, proposer: row.proposer)
+  proof = stored.whole_proof(reviewer, edit tx, row)
   present = stored.revisions(reviewer, edit tx)
   must_be_reviewable(proof, present, new.version)
   reviewed = save_review(reviewer, edit tx, tables, proof, proof_only(present), new)
@@ -136,6 +137,6 @@ data Review is Json, Row {
 }
 
 fn list_reviews(member: Member, edit tx: Tx, id: Int, paging: Paging) -> Page<Review> {
-  _ = error.found(tx.one<Int>("select id from {access.proofs(member)} where id = {id}"))
+  _ = stored.proof_row(member, edit tx, id)
   tx.page<Review>(access.reviews(member).where("proof_id = {id}"), "number", paging.page())
 }

@@ -12,18 +12,9 @@ pub fn revisions(member: Member, edit tx: Tx) -> Revisions {
 
 // ## Proofs
 
-// Fails with 404 if there's no such proof.
-pub fn proof(member: Member, edit tx: Tx, id: Int) -> Proof {
-  row = error.found(tx.find<ProofRow>(proof_rows(member), id))
-  row.into_proof(uses_by_proof(member, edit tx, [id], :page))
-}
-
-// Returns them in the order of their ids.
-pub fn page_of_proofs(member: Member, edit tx: Tx, ids: List<Int>) -> List<Proof> {
-  read_proofs(member, edit tx, proof_rows(member).where("id = any({ids})"), :page)
-}
-
-data ProofRow is Row {
+// A proof whose uses haven't been read. It can have thousands, so a route only reads them once it
+// needs them, and then gives up the row for a whole Proof.
+pub data ProofRow is Row {
   id: Int,
   claim_id: Int,
   revision: Int,
@@ -38,6 +29,20 @@ fn proof_rows(member: Member) -> sql.Rows<ProofRow> {
     select id, claim_id, revision, decision, review_count, proposer, author
     from {access.proofs(member)}
     """
+}
+
+pub fn proof_row(member: Member, edit tx: Tx, id: Int) -> ProofRow {
+  error.found(tx.find<ProofRow>(proof_rows(member), id))
+}
+
+pub fn whole_proof(member: Member, edit tx: Tx, take row: ProofRow) -> Proof {
+  uses = uses_by_proof(member, edit tx, [row.id], :page)
+  row.into_proof(uses)
+}
+
+// Returns them in the order of their ids.
+pub fn page_of_proofs(member: Member, edit tx: Tx, ids: List<Int>) -> List<Proof> {
+  read_proofs(member, edit tx, proof_rows(member).where("id = any({ids})"), :page)
 }
 
 fn ProofRow.into_proof(take self, uses: Map<Int, List<Citation>>) -> Proof {
