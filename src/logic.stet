@@ -52,7 +52,7 @@ pub spec fn is_circular(circle: [Size], rules: [Rule], assumptions: [Size]) -> B
 }
 
 // The set has the premises of every rule for a lemma that's in it.
-pub spec fn has_premises(set: [Bool], rules: [Rule]) -> Bool {
+pub spec fn is_sealed_under_rules(set: [Bool], rules: [Rule]) -> Bool {
   every rule in rules {
     if has(set, rule.conclusion) {
       every premise in rule.premises { has(set, premise) }
@@ -63,7 +63,7 @@ pub spec fn has_premises(set: [Bool], rules: [Rule]) -> Bool {
 // The two are the same, or a chain of rules leads from `top` down to the lemma.
 pub spec fn rests_on(top: Int, lemma: Int, rules: [Rule]) -> Bool {
   every set: List<Bool> {
-    if has_premises(set, rules) and has(set, top) { has(set, lemma) }
+    if is_sealed_under_rules(set, rules) and has(set, top) { has(set, lemma) }
   }
 }
 
@@ -79,19 +79,19 @@ pub proof fn begging_changes_no_status(lemma: Int, rules: [Rule], assumptions: [
 }
 
 // The rules that lack nothing, and don't beg the question.
-pub spec fn finished(theory: Theory) -> [Rule] {
+pub spec fn helpful_rules(theory: Theory) -> [Rule] {
   theory.rules.filter(rule => {
     not begs_the_question(rule)
       and every premise in rule.premises { follows(premise, theory.rules, theory.assumptions) }
   })
 }
 
-// It's been proved from other assumptions, none of which has a finished proof that rests on it.
+// It's been proved from other assumptions, none of which has a helpful rule that rests on it.
 pub spec fn is_discharged(lemma: Int, theory: Theory) -> Bool {
   follows(
     lemma,
     theory.rules,
-    theory.assumptions.filter(other => not rests_on(other, lemma, finished(theory))),
+    theory.assumptions.filter(other => not rests_on(other, lemma, helpful_rules(theory))),
   )
 }
 
@@ -104,7 +104,7 @@ pub type Theory {
   pub readonly assumptions: List<Size>,
   users: List<List<Size>>,
 }
-  claim are_below(@size, @rules, @assumptions)
+  claim is_well_formed(@size, @rules, @assumptions)
   claim @users.size == @size and lists_users(@users, @rules)
 
 pub fn Theory.new(size: Size, take rules: List<Rule>, take assumptions: List<Size>) -> Theory {
@@ -182,7 +182,7 @@ pub fn Theory.closure(self) -> Closure {
   var closure = @unaided()
   spec unaided = closure
 
-  ordered = @deepest_first(closure)
+  ordered = @ordered_assumptions(closure)
   for at, lemma in ordered {
     invariant every done in ordered[..at] { has(closure.is_established, done) }
 
@@ -246,24 +246,24 @@ pub fn Closure.granting(
   more
 }
 
-// Puts each assumption after those that its finished rules rest on, unless they rest on it too.
+// Puts each assumption after those that its helpful rules rest on, unless they rest on it too.
 // Granted in this order, one that has since been proved gets a rule, and isn't relied on.
-fn Theory.deepest_first(self, unaided: Closure) -> List<Size> {
+fn Theory.ordered_assumptions(self, unaided: Closure) -> List<Size> {
   proved require unaided.solves(self, [])
   claim is_permutation(result, @assumptions)
   claim every at, lemma in result {
     every later in result[at..] {
-      if rests_on(lemma, later, finished(self)) { rests_on(later, lemma, finished(self)) }
+      if rests_on(lemma, later, helpful_rules(self)) { rests_on(later, lemma, helpful_rules(self)) }
     }
   }
 
-  places = search.deepest_first(premises_of(@size, @finished_rules(unaided)))
+  places = search.deepest_first(premises_of(@size, @find_helpful_rules(unaided)))
   @assumptions.sorted_by(lemma => places[lemma])
 }
 
-fn Theory.finished_rules(self, unaided: Closure) -> List<Rule> {
+fn Theory.find_helpful_rules(self, unaided: Closure) -> List<Rule> {
   proved require unaided.solves(self, [])
-  claim result == finished(self)
+  claim result == helpful_rules(self)
 
   // The order in which they're granted makes no difference to what's established.
   var all = copy unaided
@@ -276,7 +276,7 @@ fn Theory.finished_rules(self, unaided: Closure) -> List<Rule> {
 
 // Returns a graph from each lemma to the premises of all of its rules.
 fn premises_of(size: Size, rules: [Rule]) -> List<List<Size>> {
-  proved require are_below(size, rules, [])
+  proved require is_well_formed(size, rules, [])
   claim result.size == size and search.is_graph(result)
   claim every lemma in 0..size {
     every premise: Size {
@@ -285,7 +285,9 @@ fn premises_of(size: Size, rules: [Rule]) -> List<List<Size>> {
     }
   }
 
-  claim every set: List<Bool> { search.is_sealed(set, result) == has_premises(set, rules) }
+  claim every set: List<Bool> {
+    search.is_sealed(set, result) == is_sealed_under_rules(set, rules)
+  }
 
   var premises = List.filled(size, List<Size>())
   for rule in rules { premises[rule.conclusion].extend(rule.premises) }
@@ -376,9 +378,20 @@ fn Closure.take_step(
 
 // ## Trees
 
-// The set has the premises of each established lemma's step, and of every rule for an open lemma.
-pub spec fn Closure.has_needs(self, theory: Theory, set: [Bool]) -> Bool {
-  (every step in @steps { keeps_premises(set, step, theory.rules) })
+// If the set has the step's lemma, it has the premises of the step's rule.
+pub spec fn is_sealed_under_step(set: [Bool], step: Step, rules: [Rule]) -> Bool {
+  index = step.rule else return true
+  if has(set, step.lemma) and index < rules.size {
+    every premise in rules[index].premises { has(set, premise) }
+  } else {
+    true
+  }
+}
+
+// The set has the dependencies of each lemma that's in it. Those are the premises of its step if
+// it's established, and of every rule for it if it's open.
+pub spec fn Closure.is_sealed_under_dependencies(self, theory: Theory, set: [Bool]) -> Bool {
+  (every step in @steps { is_sealed_under_step(set, step, theory.rules) })
     and every rule in theory.rules {
       if has(set, rule.conclusion) and not has(@is_established, rule.conclusion) {
         every premise in rule.premises { has(set, premise) }
@@ -386,20 +399,10 @@ pub spec fn Closure.has_needs(self, theory: Theory, set: [Bool]) -> Bool {
     }
 }
 
-// If the step's lemma is kept, so are its premises.
-pub spec fn keeps_premises(kept: [Bool], step: Step, rules: [Rule]) -> Bool {
-  index = step.rule else return true
-  if has(kept, step.lemma) and index < rules.size {
-    every premise in rules[index].premises { has(kept, premise) }
-  } else {
-    true
-  }
-}
-
-// The two are the same, or a chain of such premises leads from `top` down to the lemma.
+// The two are the same, or a chain of dependencies leads from `top` down to the lemma.
 pub spec fn Closure.is_beneath(self, theory: Theory, top: Int, lemma: Int) -> Bool {
   every set: List<Bool> {
-    if @has_needs(theory, set) and has(set, top) { has(set, lemma) }
+    if @is_sealed_under_dependencies(theory, set) and has(set, top) { has(set, lemma) }
   }
 }
 
@@ -444,7 +447,7 @@ pub fn Closure.tree(self, theory: Theory, lemma: Size) -> List<Step>? {
   for at, step in reverse @steps {
     invariant is_needed.size == theory.size and is_needed[lemma]
     invariant every later in at..@steps.size {
-      keeps_premises(is_needed, @steps[later], theory.rules)
+      is_sealed_under_step(is_needed, @steps[later], theory.rules)
     }
 
     invariant every other in 0..theory.size {
@@ -475,7 +478,7 @@ pub fn Closure.tree(self, theory: Theory, lemma: Size) -> List<Step>? {
   }
 
   // Only lemmas beneath it were marked, and no premise leads out of the marks, so they all were.
-  prove @has_needs(theory, is_needed)
+  prove @is_sealed_under_dependencies(theory, is_needed)
   prove every step in @steps {
     is_needed[step.lemma] == @is_beneath(theory, lemma, step.lemma)
   }
@@ -489,12 +492,14 @@ pub fn Closure.tree(self, theory: Theory, lemma: Size) -> List<Step>? {
 pub fn Closure.dependencies(self, theory: Theory) -> List<List<Size>> {
   proved require @solves(theory, theory.assumptions)
   claim result.size == theory.size and search.is_graph(result)
-  claim every set: List<Bool> { search.is_sealed(set, result) == @has_needs(theory, set) }
+  claim every set: List<Bool> {
+    search.is_sealed(set, result) == @is_sealed_under_dependencies(theory, set)
+  }
 
   var premises = premises_of(theory.size, theory.rules)
   for step in @steps { premises[step.lemma] = theory.uses_of(step) }
 
-  proof edges_are_the_needs(self, theory, premises)
+  proof edges_are_the_dependencies(self, theory, premises)
   premises
 }
 

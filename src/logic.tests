@@ -62,12 +62,12 @@ test "of two assumptions that prove each other, one is still relied on" {
   expect Theory.new(2, rules, [0, 1]).closure().steps.count(step => step.rule is none) == 1
 }
 
-test "an unfinished rule changes no step" (rules: List<SmallRule>, assumed: Set<Lemma>) {
+test "a rule with an open premise changes no step" (rules: List<SmallRule>, assumed: Set<Lemma>) {
   known = slowly_established(rules, assumed.keys())
-  finished = rules.filter(small => small.premises.all(premise => known.has(premise)))
-  (with_all, with_finished) =
-    (theory_of(rules, assumed.keys()), theory_of(finished, assumed.keys()))
-  expect reasons(with_all) == reasons(with_finished)
+  complete = rules.filter(small => small.premises.all(premise => known.has(premise)))
+  (with_all, with_complete) =
+    (theory_of(rules, assumed.keys()), theory_of(complete, assumed.keys()))
+  expect reasons(with_all) == reasons(with_complete)
 }
 
 test "a rule that uses its own conclusion changes no step" (
@@ -123,8 +123,8 @@ test "the ranking agrees with accepting each lemma in the slow model" (
     for lemma in 0..lemma_count {
       after =
         slowly_established(rules + [SmallRule { conclusion: lemma, premises: [] }], assumptions)
-      finished = goals.count(goal => after.has(goal) and not known.has(goal))
-      if not known.has(lemma) and finished == count { expected.push(Unlock { lemma, count }) }
+      unlocked = goals.count(goal => after.has(goal) and not known.has(goal))
+      if not known.has(lemma) and unlocked == count { expected.push(Unlock { lemma, count }) }
     }
   }
 

@@ -77,7 +77,7 @@ pub fn none_spare(theory: Theory, targets: [Size], given: [Size], offered: [Size
 // Marks the targets, and the premises of each step.
 fn used_by(theory: Theory, targets: [Size], closure: Closure) -> List<Bool> {
   claim result.size == theory.size and every target in targets { has(result, target) }
-  claim every step in closure.steps { has_premises_of(result, step, theory.rules) }
+  claim every step in closure.steps { marks_every_premise(result, step, theory.rules) }
 
   var is_used = List.filled(theory.size, false)
   for target in targets { is_used[target] = true }

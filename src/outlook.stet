@@ -22,24 +22,24 @@ pub fn Outlook.of(take claims: List<Claim>, take proofs: List<Proof>) -> Outlook
 pub data ToProve is Json { id: Int, title: Text, circular: Bool, blocks: Int }
 pub data ToReview is Json { proof: Int, proves: Int, title: Text, status: ProofStatus, blocks: Int }
 pub data ToAssume is Json { id: Int, title: Text, blocks: Int }
-pub data Plan is Json { prove: List<ToProve>, review: List<ToReview>, assumes: List<ToAssume> }
+pub data PlanView is Json { prove: List<ToProve>, review: List<ToReview>, assumes: List<ToAssume> }
 
-pub fn Outlook.plan_for_claim(self, id: Int) -> Plan {
+pub fn Outlook.plan_for_claim(self, id: Int) -> PlanView {
   require 1 <= id <= @today.claims.size
 
   @plan([lemma_of(id)])
 }
 
-pub fn Outlook.plan_for_goals(self) -> Plan { @plan(@today.goals()) }
+pub fn Outlook.plan_for_goals(self) -> PlanView { @plan(@today.goals()) }
 
-fn Outlook.plan(self, targets: [Size]) -> Plan {
+fn Outlook.plan(self, targets: [Size]) -> PlanView {
   proved require every target in targets { target < @today.claims.size }
 
   waiting = @waiting.map(rule_of)
   kinds = gaps.find(@today.theory, waiting)
   found = gaps.lemmas(kinds)
   chosen = planning.Aim { today: @today.theory, waiting, gaps: found, targets }.plan(@today.closure)
-  Plan {
+  PlanView {
     prove: chosen.prove.map(entry => ToProve {
       id: id_of(entry.index),
       title: @today.claims[entry.index].title,

@@ -4,7 +4,7 @@ import json { Json }
 import server/db { Page, Tx }
 import server/http
 import ./access { Member }
-import ./analysis { Plan, Ranked, Remaining, Summary, Tree }
+import ./analysis { PlanView, Ranked, Remaining, Summary, Tree }
 import ./inputs { Paging }
 import ./reads
 import ./standing { Citation }
@@ -67,13 +67,13 @@ fn show_ranking(member: Member, request: http.Request, top: Top) -> Ranking {
 }
 
 // A plan can take seconds too, so it's worked out in the same way.
-fn show_claim_plan(member: Member, request: http.Request, id: Int) -> Plan {
+fn show_claim_plan(member: Member, request: http.Request, id: Int) -> PlanView {
   outlook = db.snapshot(tx => stored.outlook(member, edit tx))
   _ = error.found(outlook.today.find(id))
   request.compute(() => outlook.plan_for_claim(id))
 }
 
-fn show_plan(member: Member, request: http.Request) -> Plan {
+fn show_plan(member: Member, request: http.Request) -> PlanView {
   outlook = db.snapshot(tx => stored.outlook(member, edit tx))
   request.compute(() => outlook.plan_for_goals())
 }

@@ -82,11 +82,11 @@ fn Sketch.missed(self, targets: [Size], granted: [Size], reviewed: [Size]) -> In
 // It's been proved outright, or from assumptions that haven't been proved with its help.
 fn Sketch.is_proved(self, id: Size) -> Bool {
   established = following(@accepted, @assumed)
-  complete = @accepted.filter(each => {
+  helpful = @accepted.filter(each => {
     each.premises.all(used => established.has(used) and used != each.conclusion)
   })
 
-  others = @assumed.filter(other => other != id and not used_beneath(complete, other).has(id))
+  others = @assumed.filter(other => other != id and not used_beneath(helpful, other).has(id))
   following(@accepted, others).has(id)
 }
 

@@ -1,7 +1,7 @@
 // The invariants and lemmas behind logic.stet's claims.
 part of logic
 
-spec fn are_below(size: Int, rules: [Rule], assumptions: [Size]) -> Bool {
+spec fn is_well_formed(size: Int, rules: [Rule], assumptions: [Size]) -> Bool {
   (every lemma in assumptions { lemma < size }) and every rule in rules {
     rule.conclusion < size and every premise in rule.premises { premise < size }
   }
@@ -111,8 +111,8 @@ proof fn discharged_is_established(theory: Theory, established: [Bool], lemma: S
   require is_closed(established, theory.rules, [])
   require every other in theory.assumptions {
     established[other]
-      or not rests_on(lemma, other, finished(theory))
-      or rests_on(other, lemma, finished(theory))
+      or not rests_on(lemma, other, helpful_rules(theory))
+      or rests_on(other, lemma, helpful_rules(theory))
   }
 
   claim if is_discharged(lemma, theory) { established[lemma] }
@@ -121,13 +121,13 @@ proof fn discharged_is_established(theory: Theory, established: [Bool], lemma: S
     // Adding all that follows and that it doesn't rest on gives a closed set with those it may use.
     padded = range_list(0, theory.size).map(other => {
       follows(other, theory.rules, theory.assumptions)
-        and (established[other] or not rests_on(lemma, other, finished(theory)))
+        and (established[other] or not rests_on(lemma, other, helpful_rules(theory)))
     })
 
-    prove every rule in finished(theory) {
+    prove every rule in helpful_rules(theory) {
       every premise in rule.premises {
-        if rests_on(lemma, rule.conclusion, finished(theory)) {
-          rests_on(lemma, premise, finished(theory))
+        if rests_on(lemma, rule.conclusion, helpful_rules(theory)) {
+          rests_on(lemma, premise, helpful_rules(theory))
         }
       }
     }
@@ -135,7 +135,7 @@ proof fn discharged_is_established(theory: Theory, established: [Bool], lemma: S
     prove is_closed(
       padded,
       theory.rules,
-      theory.assumptions.filter(other => not rests_on(other, lemma, finished(theory))),
+      theory.assumptions.filter(other => not rests_on(other, lemma, helpful_rules(theory))),
     )
   }
 }
@@ -157,12 +157,15 @@ pub proof fn outright_assumes_nothing(closure: Closure, theory: Theory, top: Siz
   }
 
   unaided = range_list(0, theory.size).map(lemma => follows(lemma, theory.rules, []))
-  prove closure.has_needs(theory, unaided)
+  prove closure.is_sealed_under_dependencies(theory, unaided)
 }
 
 proof fn part_is_derivation(steps: [Step], rules: [Rule], granted: [Size], kept: [Bool]) {
   require is_derivation(steps, rules, granted)
-  require every step in steps { step.lemma < kept.size and keeps_premises(kept, step, rules) }
+  require every step in steps {
+    step.lemma < kept.size and is_sealed_under_step(kept, step, rules)
+  }
+
   claim is_derivation(steps.filter(step => kept[step.lemma]), rules, granted)
   claim every step in steps {
     if kept[step.lemma] { shows(steps.filter(each => kept[each.lemma]), step.lemma) }
@@ -174,7 +177,7 @@ proof fn part_is_derivation(steps: [Step], rules: [Rule], granted: [Size], kept:
   }
 }
 
-proof fn edges_are_the_needs(closure: Closure, theory: Theory, edges: [List<Size>]) {
+proof fn edges_are_the_dependencies(closure: Closure, theory: Theory, edges: [List<Size>]) {
   require closure.solves(theory, theory.assumptions), edges.size == theory.size
   require every step in closure.steps { edges[step.lemma] == theory.uses_of(step) }
   require every lemma in 0..theory.size {
@@ -186,7 +189,7 @@ proof fn edges_are_the_needs(closure: Closure, theory: Theory, edges: [List<Size
 
   claim search.is_graph(edges)
   claim every set: List<Bool> {
-    search.is_sealed(set, edges) == closure.has_needs(theory, set)
+    search.is_sealed(set, edges) == closure.is_sealed_under_dependencies(theory, set)
   }
 }
 

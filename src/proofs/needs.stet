@@ -11,7 +11,7 @@ proof fn same_miss_as_many(one: [Size], other: [Size], targets: [Size], rules: [
   claim missed(one, targets, rules) == missed(other, targets, rules)
 }
 
-spec fn has_premises_of(set: [Bool], step: Step, rules: [Rule]) -> Bool {
+spec fn marks_every_premise(set: [Bool], step: Step, rules: [Rule]) -> Bool {
   index = step.rule else return true
   index < rules.size and every premise in rules[index].premises { has(set, premise) }
 }
@@ -25,7 +25,7 @@ proof fn used_are_enough(
   is_used: [Bool],
 ) {
   require logic.is_derivation(steps, rules, granted)
-  require every step in steps { has_premises_of(is_used, step, rules) }
+  require every step in steps { marks_every_premise(is_used, step, rules) }
   require every lemma in granted { kept.has(lemma) or not has(is_used, lemma) }
   claim every step in steps {
     if has(is_used, step.lemma) { follows(step.lemma, rules, kept) }
