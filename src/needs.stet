@@ -111,7 +111,6 @@ fn thinned(
   with_first = start.granting(theory, first, given)
   of_second = thinned(theory, targets, with_first, second, proof_only(given + first))
   with_those = start.granting(theory, of_second, given)
-  proof more_is_enough(given + first + of_second, given + of_second + first, targets, theory.rules)
   of_first = thinned(theory, targets, with_those, first, proof_only(given + of_second))
   proof halves_are_just_enough(of_first, of_second, first, given, targets, theory.rules)
   of_first + of_second

@@ -143,6 +143,7 @@ pub fn postorder(edges: [List<Size>], starts: [Size]) -> List<Size?> {
   }
 
   for at, start in starts {
+    // Each start's search ends before the next begins, so all that it reaches is placed by then.
     invariant search.is_valid(edges, starts[..at]) and search.path.is_empty()
     invariant every done in starts[..at] { search.is_seen[done] }
     invariant every count in 0..=at { goes_first(search.places, edges, starts[..count]) }
@@ -150,6 +151,7 @@ pub fn postorder(edges: [List<Size>], starts: [Size]) -> List<Size?> {
     spec earlier = search
     if not search.is_seen[start] { search.enter(edges, starts[..at + 1], start) }
     while not search.path.is_empty() {
+      // What the earlier starts reach keeps its places, so it still goes first.
       invariant search.is_valid(edges, starts[..at + 1]) and search.carries_on(earlier)
 
       search.advance(edges, starts[..at + 1])

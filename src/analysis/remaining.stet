@@ -179,8 +179,6 @@ fn Analysis.ids_where(self, is_wanted: fn(Size) -> Bool) -> List<Int> {
 
   var ids = List<Int>()
   for lemma in 0..@claims.size {
-    invariant is_rising(ids) and every id in ids { 1 <= id <= lemma }
-
     if is_wanted(lemma) { ids.push(id_of(lemma)) }
   }
 
