@@ -46,7 +46,6 @@
 - Handing a proof to its present author is refused like any other handover, if it's withdrawn or
   they've left.
 - A tree needn't be the smallest.
-- An open goal counts toward its own unlock count.
 - A plan asks for no review that allowing more of the lead's assumptions would save.
 - Whether a plan leaves out an assumption as proved goes by the proofs that count today, and not by
   those that the plan asks for.
